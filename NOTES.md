@@ -1,0 +1,31 @@
+# Notes
+
+## Open questions about the spec
+1. **Does the null depth cap a path's whole loss, or only the pattern's share of it?** The spec says
+   twice that the *path* is capped, so the whole loss is, distance included. Two stacked dipoles
+   with 30 dB nulls get at most 30 dB, however far apart they are. A data sheet's "null depth" is
+   the pattern's share alone, which would give them over 80 dB. The reading taken here can only
+   overstate interference, but it makes the loss jump at the edge of the null. The report shows the
+   loss before the cap too.
+2. **How wide is the axial null?** The spec doesn't say. It's the cone within 10 degrees of either
+   end of the antenna's axis, edge included.
+3. **Where do the signals mix?** The spec gives no mixer data. They mix in each receiver's front
+   end, whose intercept point and filter are optional inputs. Products that are made in a
+   transmitter or in corroded metal have the same frequencies, but their levels aren't modeled.
+
+## Rules that must always hold
+1. Every product that lands in a receiver's passband, up to my highest order, is listed, and
+   nothing else is.
+2. A product's frequency is exact to the hertz, and its order is the sum of the absolute values of
+   its coefficients.
+3. No product above my highest order is listed.
+4. No receiver lists the same signals and coefficients twice, and the order of my file doesn't
+   change the report.
+5. A path through an antenna's axial null never gets more loss than that antenna's null depth.
+6. Nothing gains power: no path has a negative loss, and no product is stronger than a carrier
+   that makes it.
+7. Each antenna sees the others in its own frame, so turning the whole mast changes no loss.
+
+## Other rules
+- A product that lands in several passbands is listed under each of those receivers.
+- Two transmitters on one frequency are two signals.
