@@ -9,6 +9,56 @@ pub data Term { signal: Int, coefficient: Int }
 
 pub data Product { terms: List<Term>, order: Int, frequency_hz: Int }
 
+// Each signal appears at most once, in rising order, and never with a coefficient of zero. So a set
+// of signals and coefficients has exactly one such list.
+pub spec fn is_canonical(terms: [Term], count: Int) -> Bool {
+  last = terms.last() else return true
+  0 <= last.signal < count
+    and last.coefficient != 0
+    and is_canonical(terms[..terms.size - 1], last.signal)
+}
+
+pub spec fn order_of(terms: [Term]) -> Int { terms.sum(term => term.coefficient.abs()) }
+
+pub spec fn frequency_of(terms: [Term], frequencies: [Hertz]) -> Int {
+  terms.sum(term => term.coefficient * (frequencies.get(term.signal) else 0))
+}
+
+// Whether these terms belong in the list for a band.
+pub spec fn is_wanted(
+  terms: [Term],
+  frequencies: [Hertz],
+  count: Int,
+  max_order: Int,
+  low: Int,
+  high: Int,
+) -> Bool {
+  is_canonical(terms, count)
+    and order_of(terms) <= max_order
+    and low <= frequency_of(terms, frequencies) <= high
+}
+
+pub spec fn is_exact(product: Product, frequencies: [Hertz]) -> Bool {
+  product.order == order_of(product.terms)
+    and product.frequency_hz == frequency_of(product.terms, frequencies)
+}
+
+pub spec fn has_no_repeats(found: [Product]) -> Bool {
+  every i in 0..found.size {
+    every j in 0..i { found[i].terms != found[j].terms }
+  }
+}
+
+pub spec fn lists(found: [Product], terms: [Term]) -> Bool {
+  any product in found { product.terms == terms }
+}
+
+// Whether the search reaches these terms before it tries this signal and coefficient.
+spec fn comes_before(terms: [Term], signal: Int, coefficient: Int) -> Bool {
+  last = terms.last() else return true
+  last.signal < signal or (last.signal == signal and last.coefficient < coefficient)
+}
+
 // Returns each product of `frequencies`, up to `max_order`, that's from `low` to `high`. The band
 // is above zero, so it never has both a product and its negation, which are the same signal.
 pub fn in_band(
@@ -19,6 +69,18 @@ pub fn in_band(
 ) -> List<Product> {
   require frequencies.is_sorted()
 
+  claim every product in result {
+    is_exact(product, frequencies)
+      and is_wanted(product.terms, frequencies, frequencies.size, max_order, low, high)
+  }
+
+  claim has_no_repeats(result)
+  claim every terms: List<Term> {
+    if is_wanted(terms, frequencies, frequencies.size, max_order, low, high) {
+      lists(result, terms)
+    }
+  }
+
   search(frequencies, frequencies.size, max_order, low, high)
 }
 
@@ -26,28 +88,94 @@ pub fn in_band(
 // looks among the earlier signals for the rest, in the band that this term would shift into place.
 // So each product is reached in just one way.
 fn search(frequencies: [Hertz], count: Int, max_order: Int, low: Int, high: Int) -> List<Product> {
+  proved require 0 <= count <= frequencies.size, max_order >= 0, frequencies.is_sorted()
+
+  claim every product in result {
+    is_exact(product, frequencies)
+      and is_wanted(product.terms, frequencies, count, max_order, low, high)
+  }
+
+  claim has_no_repeats(result)
+  claim every terms: List<Term> {
+    if is_wanted(terms, frequencies, count, max_order, low, high) { lists(result, terms) }
+  }
+
   var found = List<Product>()
   if low <= 0 <= high { found.push(Product { terms: [], order: 0, frequency_hz: 0 }) }
-  if count == 0 { return found }
-
-  // No product is further from zero than the last harmonic of the highest signal.
-  reach = max_order * frequencies[count - 1]
-  if reach == 0 or low > reach or high < -reach { return found }
+  if max_order == 0 or not can_reach(frequencies, count, max_order, low, high) { return found }
 
   for signal in 0..count {
+    invariant every product in found {
+      is_exact(product, frequencies)
+        and is_wanted(product.terms, frequencies, count, max_order, low, high)
+    }
+
+    invariant has_no_repeats(found)
+    invariant every product in found { comes_before(product.terms, signal, -max_order) }
+    invariant every terms: List<Term> {
+      if is_wanted(terms, frequencies, count, max_order, low, high)
+          and comes_before(terms, signal, -max_order) {
+        lists(found, terms)
+      }
+    }
+
     for coefficient in -max_order..max_order + 1 {
+      invariant every product in found {
+        is_exact(product, frequencies)
+          and is_wanted(product.terms, frequencies, count, max_order, low, high)
+      }
+
+      invariant has_no_repeats(found)
+      invariant every product in found { comes_before(product.terms, signal, coefficient) }
+      invariant every terms: List<Term> {
+        if is_wanted(terms, frequencies, count, max_order, low, high)
+            and comes_before(terms, signal, coefficient) {
+          lists(found, terms)
+        }
+      }
+
       if coefficient == 0 { continue }
       shift = coefficient * frequencies[signal]
       rests = search(frequencies, signal, max_order - coefficient.abs(), low - shift, high - shift)
-      for rest in rests {
-        found.push(Product {
-          terms: rest.terms + [Term { signal, coefficient }],
-          order: rest.order + coefficient.abs(),
-          frequency_hz: rest.frequency_hz + shift,
-        })
-      }
+      found += rests.map(rest => Product {
+        terms: rest.terms + [Term { signal, coefficient }],
+        order: rest.order + coefficient.abs(),
+        frequency_hz: rest.frequency_hz + shift,
+      })
     }
   }
 
   found
+}
+
+// No product is further from zero than the last harmonic of the highest signal.
+fn can_reach(frequencies: [Hertz], count: Int, max_order: Int, low: Int, high: Int) -> Bool {
+  proved require 0 <= count <= frequencies.size, max_order >= 0, frequencies.is_sorted()
+
+  claim every terms: List<Term> {
+    if is_wanted(terms, frequencies, count, max_order, low, high) { result }
+  }
+
+  highest = frequencies[..count].last() else 0
+  reach = max_order * highest
+  prove every terms: List<Term> {
+    if is_canonical(terms, count) and order_of(terms) <= max_order {
+      frequency_of(terms, frequencies).abs() <= reach
+    }
+  } by {
+    within_reach(terms, frequencies, count, highest)
+  }
+
+  low <= reach and high >= -reach
+}
+
+proof fn within_reach(terms: [Term], frequencies: [Hertz], count: Int, highest: Int) {
+  require 0 <= count <= frequencies.size, highest >= 0, is_canonical(terms, count)
+  require every at in 0..count { frequencies[at] <= highest }
+
+  claim frequency_of(terms, frequencies).abs() <= order_of(terms) * highest
+
+  if terms.last() is some(last) {
+    within_reach(terms[..terms.size - 1], frequencies, last.signal, highest)
+  }
 }
