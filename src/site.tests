@@ -1,0 +1,82 @@
+const sample = """
+  \{"max_order": 3, "antennas": [
+    \{"name": "top", "height_m": 30, "pattern": "dipole", "null_depth_db": 35,
+      "receivers": [\{"name": "R", "low_hz": 100, "high_hz": 200}]},
+    \{"name": "low", "height_m": 20, "east_m": 0.5, "pattern": "panel", "null_depth_db": 25,
+      "transmitters": [\{"name": "T", "frequency_hz": 150, "power_dbm": 40}]}
+  ]}
+  """
+
+fn refusal(source: Str) -> Text {
+  _ = parse(source) catch e { return e.message }
+  "accepted"
+}
+
+fn refusal_with(before: Str, after: Str) -> Text { refusal(sample.replace(before, after)) }
+
+test "a site is read with its defaults, and its antennas are sorted" {
+  site = parse(sample)
+  expect site.max_order == 3
+  expect site.antennas == [
+    Antenna {
+      name: "low",
+      height_m: 20.0,
+      east_m: 0.5,
+      pattern: :panel,
+      null_depth_db: 25.0,
+      transmitters: [Transmitter { name: "T", frequency_hz: 150, power_dbm: 40.0 }],
+    },
+    Antenna {
+      name: "top",
+      height_m: 30.0,
+      pattern: :dipole,
+      null_depth_db: 35.0,
+      receivers: [
+        Receiver { name: "R", low_hz: 100, high_hz: 200, intercept_dbm: 20.0, rejection_db: 0.0 },
+      ],
+    },
+  ]
+}
+
+test "a bad value is refused, with its place" {
+  transmitter = "antennas[1].transmitters[0]"
+  expect refusal_with("150", "150.5") == "{transmitter}.frequency_hz: must be a whole number"
+  expect refusal_with("150", "0") == "{transmitter}.frequency_hz: must be 1 to 3000000000000"
+  expect refusal_with("40", `"NaN"`) == "{transmitter}.power_dbm: must be a finite number"
+  expect refusal_with(`"T"`, each(`"T\n"`, `""`, `"T "`))
+    == "{transmitter}.name: must be printable text, with no space at either end"
+  expect refusal_with(`"max_order": 3`, `"max_order": 0`) == "max_order: must be 1 to 1000"
+  expect refusal_with("35", "-35") == "antennas[0].null_depth_db: must be 0.0 to 1000.0"
+  expect refusal_with("200", "99") == "antennas[0].receivers[0]: low_hz is above high_hz"
+  expect refusal_with("panel", "dish")
+    == "antennas[1].pattern: must be dipole, collinear, yagi or panel"
+}
+
+test "a misspelled or missing field is refused, and so is broken JSON" {
+  expect refusal_with("east_m", "west_m").starts_with("antennas[1].west_m: line 4")
+  expect refusal_with(`, "null_depth_db": 35`, "") == "antennas[0].null_depth_db: is needed"
+  expect refusal_with("0.5,", "0.5").contains("line 4")
+  expect refusal("") == "must be JSON, but is empty"
+}
+
+test "a name can't be used twice" {
+  expect refusal_with(`"low"`, `"top"`) == `two antennas are named "top"`
+  expect refusal_with(
+    `35,`,
+    `35, "transmitters": [{"name": "T", "frequency_hz": 9, "power_dbm": 1}],`,
+  ) == `two transmitters are named "T"`
+  expect refusal_with(`25,`, `25, "receivers": [{"name": "R", "low_hz": 9, "high_hz": 9}],`)
+    == `two receivers are named "R"`
+}
+
+test "two antennas can't be in the same place" {
+  expect refusal_with(`20, "east_m": 0.5`, `30, "east_m": -0.0`)
+    == `antennas "low" and "top" are in the same place`
+}
+
+test "a damaged file is read or refused, without a panic" (position: u16, new_byte: u8?) {
+  var source = copy sample.bytes
+  at = Int(position) % source.size
+  if new_byte is some(byte) { source[at] = byte } else { source.truncate(at) }
+  _ = parse(source) catch e { expect not e.message.is_empty() }
+}
