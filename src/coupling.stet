@@ -1,0 +1,59 @@
+// Turns distance and pattern gains into the loss between two antennas.
+import math { pi }
+import ./geometry { Bearing, bearing }
+import ./pattern { is_in_null }
+import ./products { Hertz }
+import ./site { Antenna }
+
+const light_m_per_s = 299_792_458.0
+
+// How one antenna sees another, which is the same at every frequency.
+pub data View { bearing: Bearing, gain_dbi: F64, is_in_null: Bool }
+
+// Antennas are passive, so a path has no gain. This also keeps out a NaN, which no cap would hold.
+pub type Loss = F64 where it >= 0.0
+
+pub data Coupling {
+  free_space_db: F64,
+  uncapped_db: Loss,
+  loss_db: Loss,
+  is_near_field: Bool,  // The antennas are under a wavelength apart, so the estimate is rough.
+}
+
+pub fn view(from: Antenna, to: Antenna) -> View {
+  toward = bearing(from, to)
+  View {
+    bearing: toward,
+    gain_dbi: from.pattern.gain_dbi(from.null_depth_db, toward.azimuth_deg, toward.elevation_deg),
+    is_in_null: is_in_null(toward.elevation_deg),
+  }
+}
+
+// Whether the path to `to` goes through the axial null of `from`.
+pub spec fn crosses_null(from: Antenna, to: Antenna) -> Bool {
+  is_in_null(bearing(from, to).elevation_deg)
+}
+
+pub fn between(from: Antenna, to: Antenna, frequency_hz: Hertz) -> Coupling {
+  claim if crosses_null(from, to) { result.loss_db <= from.null_depth_db }
+  claim if crosses_null(to, from) { result.loss_db <= to.null_depth_db }
+
+  // A cap never adds loss, and takes off only what one of the path's nulls calls for.
+  claim 0.0 <= result.loss_db <= result.uncapped_db
+  claim result.loss_db == result.uncapped_db
+    or (crosses_null(from, to) and result.loss_db == from.null_depth_db)
+    or (crosses_null(to, from) and result.loss_db == to.null_depth_db)
+
+  outward = view(from, to)
+  back = view(to, from)
+  wavelengths = outward.bearing.distance_m * F64(frequency_hz) / light_m_per_s
+  free_space_db = 20.0 * (4.0 * pi * wavelengths).log10()
+
+  // Very close together, the far-field formula would deliver more power than was sent.
+  uncapped_db: Loss = max(free_space_db - outward.gain_dbi - back.gain_dbi, 0.0)
+
+  var loss_db = uncapped_db
+  if outward.is_in_null { loss_db = min(loss_db, from.null_depth_db) }
+  if back.is_in_null { loss_db = min(loss_db, to.null_depth_db) }
+  Coupling { free_space_db, uncapped_db, loss_db, is_near_field: wavelengths < 1.0 }
+}

@@ -1,0 +1,94 @@
+import ./helpers { dipole_at, is_near }
+import ./pattern { Pattern }
+
+// Its wavelength is one meter.
+const frequency = 299_792_458
+
+test "dipoles side by side lose what Friis's formula says" {
+  path = between(dipole_at(0.0, 0.0, 20.0), dipole_at(10.0, 0.0, 20.0), frequency)
+  expect is_near(path.free_space_db, 41.98) and is_near(path.loss_db, 37.68)
+  expect not path.is_near_field
+}
+
+test "both antennas' gains count" {
+  ahead = Antenna { ..dipole_at(0.0, 0.0, 20.0), pattern: :panel }
+  away = Antenna { ..dipole_at(0.0, 10.0, 20.0), pattern: :yagi }
+  expect is_near(between(ahead, away, frequency).loss_db, 41.98 - 16.0 + 8.0)
+}
+
+test "a path through two nulls is capped by the shallower one" {
+  deep = Antenna { ..dipole_at(0.0, 0.0, 30.0), null_depth_db: 45.0 }
+  shallow = dipole_at(0.0, 0.0, 20.0)
+  expect is_near(between(deep, shallow, frequency).uncapped_db, 37.68 + 45.0 + 30.0)
+  expect between(deep, shallow, frequency).loss_db == 30.0
+  expect between(shallow, deep, frequency).loss_db == 30.0
+}
+
+test "only a null that the path goes through caps it" {
+  upright = Antenna { ..dipole_at(0.0, 0.0, 30.0), null_depth_db: 45.0 }
+  level = Antenna { ..dipole_at(0.0, 0.0, 20.0), roll_deg: 90.0 }
+  expect between(upright, level, frequency).loss_db == 45.0
+  expect between(level, upright, frequency).loss_db == 45.0
+}
+
+test "a tilt of just 10 degrees leaves the antenna below in the null, at any azimuth" {
+  tilted = Antenna {
+    ..dipole_at(0.0, 0.0, 30.0),
+    azimuth_deg: F64(each(0..360)),
+    downtilt_deg: 10.0,
+  }
+
+  level = Antenna { ..dipole_at(0.0, 0.0, 20.0), roll_deg: 90.0 }
+  expect between(tilted, level, frequency).loss_db == 30.0
+  expect between(Antenna { ..tilted, downtilt_deg: 10.01 }, level, frequency).loss_db > 50.0
+}
+
+test "antennas that nearly touch have no loss, and no gain" {
+  path = between(dipole_at(0.0, 0.0, 20.0), dipole_at(each(0.01, 1e-300), 0.0, 20.0), frequency)
+  expect path.loss_db == 0.0 and path.is_near_field
+}
+
+test "a stacked pair never loses more than a null depth" (a: Antenna, b: Antenna, hertz: Hertz) {
+  upright = Antenna { ..a, downtilt_deg: 0.0, roll_deg: 0.0 }
+  stacked = Antenna { ..b, east_m: a.east_m, north_m: a.north_m }
+  if a.height_m == b.height_m { return }  // A site like that is refused when it's read.
+  expect between(upright, stacked, hertz).loss_db <= a.null_depth_db
+}
+
+test "a path loses the same in both directions" (a: Antenna, b: Antenna, hertz: Hertz) {
+  expect is_near(between(a, b, hertz).loss_db, between(b, a, hertz).loss_db)
+}
+
+type Offset = Int where -20 <= it <= 20
+type Angle = Int where -180 <= it <= 180
+
+data Mount {
+  east: Offset,
+  north: Offset,
+  azimuth: Angle,
+  downtilt: Angle,
+  roll: Angle,
+  pattern: Pattern,
+}
+
+// The antenna on this mount, after the mast has been turned clockwise.
+fn Mount.turned(self, height: Int, turn: Angle) -> Antenna {
+  (east, north, radians) = (F64(@east), F64(@north), F64(turn).to_radians())
+  Antenna {
+    ..dipole_at(
+      east * radians.cos() + north * radians.sin(),
+      north * radians.cos() - east * radians.sin(),
+      F64(height),
+    ),
+    azimuth_deg: F64(@azimuth + turn),
+    downtilt_deg: F64(@downtilt),
+    roll_deg: F64(@roll),
+    pattern: @pattern,
+  }
+}
+
+test "turning the whole mast changes no loss" (a: Mount, b: Mount, turn: Angle) {
+  before = between(a.turned(20, 0), b.turned(23, 0), frequency)
+  after = between(a.turned(20, turn), b.turned(23, turn), frequency)
+  expect is_near(before.loss_db, after.loss_db)
+}
