@@ -1,0 +1,60 @@
+import ./helpers { dipole_at, is_near }
+
+// Two 40 dBm transmitters are stacked above a receiving dipole, so each path is capped at 30 dB.
+fn stacked(receiver: Receiver) -> Site {
+  a = Transmitter { name: "A", frequency_hz: 150_000_000, power_dbm: 40.0 }
+  b = Transmitter { name: "B", frequency_hz: 151_000_000, power_dbm: 37.0 }
+  Site {
+    max_order: 3,
+    antennas: [
+      Antenna { ..dipole_at(0.0, 0.0, 30.0), transmitters: [b, a] },
+      Antenna { ..dipole_at(0.0, 0.0, 20.0), receivers: [receiver] },
+    ],
+  }
+}
+
+fn listening(low_hz: Hertz, high_hz: Hertz) -> Receiver {
+  Receiver { name: "R", low_hz, high_hz, intercept_dbm: 10.0, rejection_db: 40.0 }
+}
+
+// Each product's frequency, and its level to the nearest dB.
+fn heard(mast: Site) -> List<(Int, F64)> {
+  of(mast).receptions[0].predictions
+    .map(listed => (listed.product.frequency_hz, listed.level.dbm.round()))
+}
+
+test "a carrier loses its path and the filter before it mixes" {
+  expect heard(stacked(listening(149_000_000, 149_000_000))) == [(149_000_000, -113.0)]
+  expect heard(stacked(listening(152_000_000, 152_000_000))) == [(152_000_000, -116.0)]
+}
+
+test "a carrier in the passband is listed unfiltered, and the strongest comes first" {
+  expect heard(stacked(listening(149_000_000, 150_000_000)))
+    == [(150_000_000, 10.0), (149_000_000, -33.0)]
+}
+
+test "a transmitter on the receiver's own antenna has no path loss" {
+  receiver = listening(149_000_000, 149_000_000)
+  var mast = stacked(receiver)
+  mast.antennas.truncate(1)
+  mast.antennas[0].receivers.push(receiver)
+  expect heard(mast) == [(149_000_000, -23.0)]
+}
+
+test "each carrier's path is worked out at its own frequency" {
+  var mast = stacked(listening(150_000_000, 600_000_000))
+  mast.max_order = 1
+  mast.antennas[0].transmitters[0].frequency_hz = 600_000_000
+  mast.antennas[1].height_m = 30.0
+  mast.antennas[1].east_m = 10.0
+  levels = of(mast).receptions[0].predictions.map(listed => listed.level.dbm)
+  expect is_near(levels[0], 40.0 - 31.67) and is_near(levels[1], 37.0 - 43.71)
+}
+
+test "a product is listed under every receiver that it lands in" {
+  receiver = listening(149_000_000, 149_000_000)
+  var mast = stacked(receiver)
+  mast.antennas[1].receivers.push(Receiver { ..receiver, name: "Q" })
+  expect of(mast).receptions.map(each => "{each.receiver.name} {each.predictions.size}")
+    == ["Q 1", "R 1"]
+}
