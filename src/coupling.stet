@@ -46,8 +46,9 @@ pub fn between(from: Antenna, to: Antenna, frequency_hz: Hertz) -> Coupling {
 
   outward = view(from, to)
   back = view(to, from)
-  wavelengths = outward.bearing.distance_m * F64(frequency_hz) / light_m_per_s
-  free_space_db = 20.0 * (4.0 * pi * wavelengths).log10()
+  distance_m = outward.bearing.distance_m
+  wavelength_m = light_m_per_s / F64(frequency_hz)
+  free_space_db = 20.0 * (distance_m.log10() + (4.0 * pi / wavelength_m).log10())
 
   // Very close together, the far-field formula would deliver more power than was sent.
   uncapped_db: Loss = max(free_space_db - outward.gain_dbi - back.gain_dbi, 0.0)
@@ -55,5 +56,5 @@ pub fn between(from: Antenna, to: Antenna, frequency_hz: Hertz) -> Coupling {
   var loss_db = uncapped_db
   if outward.is_in_null { loss_db = min(loss_db, from.null_depth_db) }
   if back.is_in_null { loss_db = min(loss_db, to.null_depth_db) }
-  Coupling { free_space_db, uncapped_db, loss_db, is_near_field: wavelengths < 1.0 }
+  Coupling { free_space_db, uncapped_db, loss_db, is_near_field: distance_m < wavelength_m }
 }

@@ -13,9 +13,9 @@ pub fn bearing(from: Antenna, to: Antenna) -> Bearing {
   offset = position(to) - position(from)
   local = mount(from).inverse().rotate(offset)
   Bearing {
-    distance_m: offset.length(),
+    distance_m: offset.x.hypot(offset.y).hypot(offset.z),  // Squaring could round a tiny gap to 0.
     azimuth_deg: -space.angle_of(local.xy()).to_degrees(),
-    elevation_deg: local.z.atan2(local.xy().length()).to_degrees(),
+    elevation_deg: local.z.atan2(local.x.hypot(local.y)).to_degrees(),
   }
 }
 

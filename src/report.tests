@@ -1,0 +1,102 @@
+import ./helpers { dipole_at }
+import ./site { Receiver, Transmitter }
+
+test "frequencies keep every hertz" {
+  expect megahertz(1) == "0.000001"
+  expect megahertz(2_999_999_999_999) == "2999999.999999"
+}
+
+test "rounding noise doesn't show as a sign" {
+  expect figure(-1e-15) == "0.00" and figure(-0.01) == "-0.01"
+  expect azimuth_figure(-179.999_999) == "180.00" and azimuth_figure(-179.99) == "-179.99"
+}
+
+test "a formula starts with the terms that it adds" {
+  names: List<Text> = ["A", "B", "C"]
+  carriers = names.map(name => Carrier {
+    transmitter: Transmitter { name, frequency_hz: 1, power_dbm: 0.0 },
+    antenna: 0,
+  })
+
+  terms: List<Term> = [
+    Term { signal: 0, coefficient: -2 },
+    Term { signal: 1, coefficient: 1 },
+    Term { signal: 2, coefficient: 3 },
+  ]
+  expect formula(Product { terms, order: 6, frequency_hz: 2 }, carriers) == "B + 3*C - 2*A"
+}
+
+test "an empty section says so" {
+  receiver = Receiver { name: "R", low_hz: 1, high_hz: 2 }
+  mast = Site {
+    max_order: 3,
+    antennas: [Antenna { ..dipole_at(0.0, 0.0, 9.0), receivers: [receiver] }],
+  }
+
+  expect of(mast).lines() == [
+    "Directions, in the frame of the first antenna",
+    "None.",
+    "",
+    "Coupling",
+    "None.",
+    "",
+    "Receiver R on dipole, 0.000001 to 0.000002 MHz, up to order 3",
+    "None.",
+  ]
+}
+
+test "a close pair is marked as near field, and its products as saturated" {
+  sender = Antenna {
+    ..dipole_at(0.0, 0.0, 9.0),
+    name: "tx",
+    transmitters: [Transmitter { name: "A", frequency_hz: 100_000_000, power_dbm: 70.0 }],
+  }
+
+  listener = Antenna {
+    ..dipole_at(0.0, 0.0, 8.0),
+    name: "rx",
+    receivers: [Receiver { name: "R", low_hz: 100_000_000, high_hz: 200_000_000 }],
+  }
+
+  expect of(Site { max_order: 2, antennas: [listener, sender] }) == """
+    Directions, in the frame of the first antenna
+    From  To  Distance m  Azimuth  Elevation  Gain dBi  Note
+    rx    tx        1.00        -      90.00    -27.85  in null
+    tx    rx        1.00        -     -90.00    -27.85  in null
+
+    Coupling
+    Transmitter  From  To         MHz  Free space dB  Loss dB  Note
+    A            tx    rx  100.000000          12.45    30.00  null cap, from 68.15; near field
+
+    Receiver R on rx, 100.000000 to 200.000000 MHz, up to order 2
+           MHz  Order  Level dBm  Product  Note
+    100.000000      1      40.00  A        carrier
+    200.000000      2      40.00  2*A      saturated
+
+    """
+}
+
+test "any pair of antennas gets a report of finite numbers" (a: Antenna, b: Antenna) {
+  if (a.height_m, a.east_m, a.north_m) == (b.height_m, b.east_m, b.north_m) { return }  // Refused.
+
+  // A generated name may itself be "NaN".
+  var antennas: List<Antenna> = [a, b]
+  for edit antenna in antennas {
+    antenna.name = "antenna"
+    for edit transmitter in antenna.transmitters { transmitter.name = "T" }
+    for edit receiver in antenna.receivers { receiver.name = "R" }
+  }
+
+  report = of(Site { max_order: 2, antennas })
+  expect not report.contains("NaN") and not report.contains("Infinity")
+}
+
+test "the smallest gap between antennas still gives finite numbers" {
+  sender = Antenna {
+    ..dipole_at(5e-324, 0.0, 0.0),
+    transmitters: [Transmitter { name: "A", frequency_hz: 1, power_dbm: 0.0 }],
+  }
+
+  report = of(Site { max_order: 1, antennas: [sender, dipole_at(0.0, 0.0, 0.0)] })
+  expect not report.contains("NaN") and not report.contains("Infinity")
+}
