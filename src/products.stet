@@ -102,9 +102,10 @@ fn search(frequencies: [Hertz], count: Int, max_order: Int, low: Int, high: Int)
 
   var found = List<Product>()
   if low <= 0 <= high { found.push(Product { terms: [], order: 0, frequency_hz: 0 }) }
-  if max_order == 0 or not can_reach(frequencies, count, max_order, low, high) { return found }
+  if max_order == 0 { return found }
 
-  for signal in 0..count {
+  (first, end) = last_signals(frequencies, count, max_order, low, high)
+  for signal in first..end {
     invariant every product in found {
       is_exact(product, frequencies)
         and is_wanted(product.terms, frequencies, count, max_order, low, high)
@@ -148,25 +149,41 @@ fn search(frequencies: [Hertz], count: Int, max_order: Int, low: Int, high: Int)
   found
 }
 
-// No product is further from zero than the last harmonic of the highest signal.
-fn can_reach(frequencies: [Hertz], count: Int, max_order: Int, low: Int, high: Int) -> Bool {
-  proved require 0 <= count <= frequencies.size, max_order >= 0, frequencies.is_sorted()
+// Returns the range of signals that a product in the band could end with.
+fn last_signals(
+  frequencies: [Hertz],
+  count: Int,
+  max_order: Int,
+  low: Int,
+  high: Int,
+) -> (Int, Int) {
+  proved require 0 <= count <= frequencies.size, max_order >= 1, frequencies.is_sorted()
 
+  claim 0 <= result.0 and result.1 <= count
   claim every terms: List<Term> {
-    if is_wanted(terms, frequencies, count, max_order, low, high) { result }
+    if is_wanted(terms, frequencies, count, max_order, low, high) and terms.last() is some(last) {
+      result.0 <= last.signal < result.1
+    }
   }
 
-  highest = frequencies[..count].last() else 0
-  reach = max_order * highest
+  // No product is further from zero than the last harmonic of its highest signal.
+  nearest = max(low, -high)
+  first = frequencies[..count].partition_point(frequency => max_order * frequency < nearest)
   prove every terms: List<Term> {
-    if is_canonical(terms, count) and order_of(terms) <= max_order {
-      frequency_of(terms, frequencies).abs() <= reach
+    if is_wanted(terms, frequencies, count, max_order, low, high) and terms.last() is some(last) {
+      nearest <= max_order * frequencies[last.signal]
     }
   } by {
-    within_reach(terms, frequencies, count, highest)
+    if terms.last() is some(last) {
+      within_reach(terms, frequencies, last.signal + 1, frequencies[last.signal])
+    }
   }
 
-  low <= reach and high >= -reach
+  if max_order > 1 { return (first, count) }
+
+  // A lone signal has no other to bring it back from beyond the band.
+  furthest = max(high, -low)
+  (first, frequencies[..count].partition_point(frequency => frequency <= furthest))
 }
 
 proof fn within_reach(terms: [Term], frequencies: [Hertz], count: Int, highest: Int) {
