@@ -29,3 +29,12 @@
 ## Other rules
 - A product that lands in several passbands is listed under each of those receivers.
 - Two transmitters on one frequency are two signals.
+- A transmitter on a receiver's own antenna reaches it with no path loss. Give the duplexer's
+  isolation as that receiver's `rejection_db`.
+- Two antennas in exactly the same place are refused, since there's no direction between them.
+- A name can't be empty, hold a control character, or start or end with a space.
+- Positions are within 100 km of zero, angles within 360 degrees, and dB figures within 1,000.
+- Antennas and receivers are listed by name, and transmitters by frequency and then name. Products
+  of exactly the same level are listed by order and then frequency.
+- Frequencies are printed to the hertz, and other figures are rounded to two places. Along an
+  antenna's axis, the azimuth is printed as `-`.
