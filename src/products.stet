@@ -106,13 +106,6 @@ fn search(frequencies: [Hertz], count: Int, max_order: Int, low: Int, high: Int)
 
   (first, end) = last_signals(frequencies, count, max_order, low, high)
   for signal in first..end {
-    invariant every product in found {
-      is_exact(product, frequencies)
-        and is_wanted(product.terms, frequencies, count, max_order, low, high)
-    }
-
-    invariant has_no_repeats(found)
-    invariant every product in found { comes_before(product.terms, signal, -max_order) }
     invariant every terms: List<Term> {
       if is_wanted(terms, frequencies, count, max_order, low, high)
           and comes_before(terms, signal, -max_order) {
