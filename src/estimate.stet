@@ -43,7 +43,7 @@ pub fn of(mast: Site) -> Estimate {
 
 // The carrier's level at the mixer of a receiver on this antenna. If they share the antenna, only
 // the receiver's filter is between them.
-fn input_dbm(mast: Site, carrier: Carrier, antenna: Size, receiver: Receiver) -> F64 {
+fn input_dbm(mast: Site, carrier: Carrier, antenna: Size, receiver: Receiver) -> mixer.CarrierDbm {
   frequency = carrier.transmitter.frequency_hz
   path_db = if carrier.antenna == antenna {
     0.0
@@ -63,7 +63,7 @@ fn input_dbm(mast: Site, carrier: Carrier, antenna: Size, receiver: Receiver) ->
 // Returns one receiver's list, as it's printed. `carriers_dbm` has a level for each frequency.
 fn predict(
   frequencies: [Hertz],
-  carriers_dbm: [F64],
+  carriers_dbm: [mixer.CarrierDbm],
   max_order: MaxOrder,
   receiver: Receiver,
 ) -> List<Prediction> {

@@ -58,3 +58,13 @@ test "a product is listed under every receiver that it lands in" {
   expect of(mast).receptions.map(each => "{each.receiver.name} {each.predictions.size}")
     == ["Q 1", "R 1"]
 }
+
+test "the faintest carriers that a site can have still make a product" {
+  var mast = stacked(Receiver { ..listening(1_000_000, 1_000_000), rejection_db: 1000.0 })
+  for edit antenna in mast.antennas {
+    antenna.null_depth_db = 1000.0
+    for edit transmitter in antenna.transmitters { transmitter.power_dbm = -1000.0 }
+  }
+
+  expect heard(mast) == [(1_000_000, 2.0 * -3000.0 - 10.0)]
+}

@@ -1,30 +1,108 @@
 // Predicts how strong a product is, from the levels of the carriers at a receiver's input.
-import ./products { Product }
+import ./products { Product, Term }
+import ./site { Dbm }
+
+// A transmitter's power, less the loss of a path and of a filter.
+pub type CarrierDbm = F64 where -5000.0 <= it <= 1000.0
+
+// The factorials of 0 to 1,000 are in this range, which keeps out a NaN.
+type FactorialDb = F64 where 0.0 <= it <= 60_000.0
 
 pub data Level {
   dbm: F64,
   is_saturated: Bool,  // The intercept formula gave more than the weakest carrier's own level.
 }
 
-// Uses the intercept formula: each carrier adds its level once for each time that it takes part,
-// and two equal carriers at the intercept make a product at the intercept.
-pub fn level(product: Product, carriers_dbm: [F64], intercept_dbm: F64) -> Level {
-  claim every term in product.terms { not result.dbm > carriers_dbm[term.signal] }
+// Whether this is the level that README.md gives the product: the intercept formula's, or its
+// weakest carrier's if that's lower. A NaN fails these comparisons, so it's never right.
+pub spec fn is_level_of(
+  found: Level,
+  product: Product,
+  carriers_dbm: [CarrierDbm],
+  intercept_dbm: Dbm,
+) -> Bool {
+  formula = formula_dbm(product, carriers_dbm, intercept_dbm)
+  product.terms.all(term => carriers_dbm.get(term.signal) is some(dbm) and found.dbm <= dbm)
+    and if found.is_saturated {
+      found.dbm < formula
+        and product.terms.any(
+          term => carriers_dbm.get(term.signal) is some(dbm) and found.dbm == dbm
+        )
+    } else {
+      found.dbm == formula
+    }
+}
 
-  drive = product.terms.sum(term => F64(term.coefficient.abs()) * carriers_dbm[term.signal])
-  formula = drive - F64(product.order - 1) * intercept_dbm + shape_db(product)
+spec fn formula_dbm(product: Product, carriers_dbm: [CarrierDbm], intercept_dbm: Dbm) -> F64 {
+  drive_of(product.terms, carriers_dbm) - F64(product.order - 1) * intercept_dbm + form_db(product)
+}
+
+spec fn form_db(product: Product) -> F64 {
+  order = product.order
+  orderings_db(order / 2) + orderings_db(order - order / 2) - repeats_db(product.terms)
+}
+
+spec fn drive_of(terms: [Term], carriers_dbm: [CarrierDbm]) -> F64 {
+  last = terms.last() else return 0.0
+  drive_of(terms[..terms.size - 1], carriers_dbm)
+    + F64(last.coefficient.abs()) * (carriers_dbm.get(last.signal) else 0.0)
+}
+
+spec fn repeats_db(terms: [Term]) -> F64 {
+  last = terms.last() else return 0.0
+  repeats_db(terms[..terms.size - 1]) + orderings_db(last.coefficient.abs())
+}
+
+// The number of ways to put n things in order, in dB.
+spec fn orderings_db(n: Int) -> F64 { 20.0 * F64(n + 1).ln_gamma() / 10.0.ln() }
+
+pub fn level(product: Product, carriers_dbm: [CarrierDbm], intercept_dbm: Dbm) -> Level {
+  claim is_level_of(result, product, carriers_dbm, intercept_dbm)
+
+  // Mixing gives no gain, and no product is hidden behind a level that isn't a finite number.
+  claim every term in product.terms { result.dbm <= carriers_dbm[term.signal] }
+  claim result.dbm.is_finite()
+
+  formula = unsaturated_dbm(product, carriers_dbm, intercept_dbm)
   weakest = product.terms.map(term => carriers_dbm[term.signal]).min()
     else panic("a product above 0 Hz has a term")
   Level { dbm: min(formula, weakest), is_saturated: formula > weakest }
+}
+
+// Uses the intercept formula: each carrier adds its level once for each time that it takes part,
+// and two equal carriers at the intercept make a product at the intercept.
+fn unsaturated_dbm(product: Product, carriers_dbm: [CarrierDbm], intercept_dbm: Dbm) -> F64 {
+  claim result.abs() <= 1e50
+  claim identical(result, formula_dbm(product, carriers_dbm, intercept_dbm))
+
+  var drive = 0.0
+  for at, term in product.terms {
+    invariant identical(drive, drive_of(product.terms[..at], carriers_dbm))
+    invariant drive.abs() <= F64(at) * 1e24
+
+    drive += F64(term.coefficient.abs()) * carriers_dbm[term.signal]
+  }
+
+  drive - F64(product.order - 1) * intercept_dbm + shape_db(product)
 }
 
 // How much stronger this product is than the two-carrier one of its order that defines the
 // intercept, such as 2A - B. It's the ratio of their multinomial coefficients, so A + B - C is 6 dB
 // up, and 3A is 9.5 dB down.
 fn shape_db(product: Product) -> F64 {
+  claim result.abs() <= 1e30
+  claim identical(result, form_db(product))
+
+  var own = 0.0
+  for at, term in product.terms {
+    invariant identical(own, repeats_db(product.terms[..at]))
+    invariant own.abs() <= F64(at) * 1e6
+
+    own += factorial_db(term.coefficient.abs())
+  }
+
   half = product.order / 2
-  reference = factorial_db(half) + factorial_db(product.order - half)
-  reference - product.terms.sum(term => factorial_db(term.coefficient.abs()))
+  factorial_db(half) + factorial_db(product.order - half) - own
 }
 
-fn factorial_db(n: Int) -> F64 { 20.0 * F64(n + 1).ln_gamma() / 10.0.ln() }
+fn factorial_db(n: Int) -> FactorialDb { 20.0 * F64(n + 1).ln_gamma() / 10.0.ln() }
