@@ -1,5 +1,7 @@
 // Turns distance and pattern gains into the loss between two antennas.
 import math { pi }
+import vectors
+import extra/space
 import ./geometry { Bearing, bearing }
 import ./pattern { is_in_null }
 import ./products { Hertz }
@@ -21,6 +23,8 @@ pub data Coupling {
 }
 
 pub fn view(from: Antenna, to: Antenna) -> View {
+  claim result.is_in_null == crosses_null(from, to)
+
   toward = bearing(from, to)
   View {
     bearing: toward,
@@ -29,9 +33,21 @@ pub fn view(from: Antenna, to: Antenna) -> View {
   }
 }
 
-// Whether the path to `to` goes through the axial null of `from`.
+// Whether the path to `to` goes through the axial null of `from`: the cone within 10 degrees of
+// its axis, with a little room for rounding. This calls none of the program's own code, so that a
+// slip in `bearing` or `is_in_null` can't change it too.
 pub spec fn crosses_null(from: Antenna, to: Antenna) -> Bool {
-  is_in_null(bearing(from, to).elevation_deg)
+  mount = space.Quat.from_euler(
+    :zyx,
+    (90.0 - from.azimuth_deg).to_radians(),
+    from.downtilt_deg.to_radians(),
+    from.roll_deg.to_radians(),
+  )
+
+  path =
+    vectors.vec3(to.east_m - from.east_m, to.north_m - from.north_m, to.height_m - from.height_m)
+  seen = mount.inverse().rotate(path)
+  90.0 - seen.z.atan2(seen.x.hypot(seen.y)).to_degrees().abs() <= 10.0 + 1e-9
 }
 
 pub fn between(from: Antenna, to: Antenna, frequency_hz: Hertz) -> Coupling {

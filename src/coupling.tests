@@ -1,5 +1,6 @@
-import ./helpers { dipole_at, is_near }
+import ./helpers { aim, dipole_at, is_near, placed }
 import ./pattern { Pattern }
+import ./site { Degrees }
 
 // Its wavelength is one meter.
 const frequency = 299_792_458
@@ -91,4 +92,46 @@ test "turning the whole mast changes no loss" (a: Mount, b: Mount, turn: Angle) 
   before = between(a.turned(20, 0), b.turned(23, 0), frequency)
   after = between(a.turned(20, turn), b.turned(23, turn), frequency)
   expect is_near(before.loss_db, after.loss_db)
+}
+
+// Two antennas at random are seldom in a null, so these tests put one at a chosen angle from the
+// other's axis.
+type Distance = F64 where 0.001 <= it <= 100_000.0
+type InCone = F64 where 0.0 <= it <= 10.0
+type OutOfCone = F64 where 10.000_001 <= it <= 90.0
+
+data Pair {
+  first: Antenna,
+  second: Antenna,
+  around_deg: Degrees,
+  is_below: Bool,
+  apart_m: Distance,
+}
+
+fn Pair.off_axis(self, degrees: F64) -> (Antenna, Antenna) {
+  elevation_deg = if @is_below { degrees - 90.0 } else { 90.0 - degrees }
+  first = Antenna { ..@first, east_m: 0.0, north_m: 0.0, height_m: 0.0 }
+  (first, placed(@second, aim(first, @around_deg, elevation_deg) * (@apart_m * 0.999)))
+}
+
+test "on any mount, a path within 10 degrees of the axis is capped" (
+  pair: Pair,
+  degrees: InCone,
+  hertz: Hertz,
+) {
+  (a, b) = pair.off_axis(each(degrees, 10.0))
+  expect view(a, b).is_in_null
+  expect between(a, b, hertz).loss_db <= a.null_depth_db
+  expect between(b, a, hertz).loss_db <= a.null_depth_db
+}
+
+test "on any mount, a path further from the axis isn't capped by that antenna" (
+  pair: Pair,
+  degrees: OutOfCone,
+  hertz: Hertz,
+) {
+  (a, b) = pair.off_axis(each(degrees, 10.000_001))
+  expect not view(a, b).is_in_null
+  path = between(a, b, hertz)
+  expect path.loss_db == path.uncapped_db or path.loss_db == b.null_depth_db
 }

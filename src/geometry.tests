@@ -1,4 +1,4 @@
-import ./helpers { dipole_at, is_near }
+import ./helpers { aim, dipole_at, is_near }
 import ./site { Degrees }
 
 fn mounted(azimuth_deg: Degrees, downtilt_deg: Degrees, roll_deg: Degrees) -> Antenna {
@@ -34,4 +34,20 @@ test "roll leans the top of the axis to the right, as seen from behind" {
 
 test "roll turns about the boresight after it has been aimed" (roll_deg: Degrees) {
   expect sees(mounted(90.0, 45.0, roll_deg), dipole_at(5.0, 0.0, 15.0), 0.0, 0.0)
+}
+
+type Azimuth = F64 where -179.0 <= it <= 179.0
+type Elevation = F64 where -89.0 <= it <= 89.0
+
+test "on any mount, a bearing is the direction that the other antenna was put in" (
+  mount: (Degrees, Degrees, Degrees),
+  azimuth_deg: Azimuth,
+  elevation_deg: Elevation,
+) {
+  from = Antenna { ..mounted(mount.0, mount.1, mount.2), east_m: 3.0, north_m: -7.0 }
+  offset = aim(from, azimuth_deg, elevation_deg) * 5.0
+  found = bearing(from, dipole_at(3.0 + offset.x, -7.0 + offset.y, 20.0 + offset.z))
+  expect (found.distance_m - 5.0).abs() <= 1e-9
+  expect (found.azimuth_deg - azimuth_deg).abs() <= 1e-9
+  expect (found.elevation_deg - elevation_deg).abs() <= 1e-9
 }

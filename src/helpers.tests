@@ -1,3 +1,4 @@
+import vectors
 import ./site { Antenna, Meters }
 
 // Whether two figures agree to the hundredth, which is how the expected ones are written.
@@ -6,4 +7,29 @@ pub fn is_near(actual: F64, expected: F64) -> Bool { (actual - expected).abs() <
 // An upright dipole that faces north.
 pub fn dipole_at(east_m: Meters, north_m: Meters, height_m: Meters) -> Antenna {
   Antenna { name: "dipole", east_m, north_m, height_m, pattern: :dipole, null_depth_db: 30.0 }
+}
+
+pub type Vector = vectors.Vec3<F64>
+
+// Turns `from` toward `to`, which is at a right angle to it.
+fn lean(from: Vector, to: Vector, degrees: F64) -> Vector {
+  from * degrees.to_radians().cos() + to * degrees.to_radians().sin()
+}
+
+// Returns the offset east, north and up of the point that an antenna sees in this direction, one
+// meter away. It follows README.md's words for a mount, and shares nothing with `bearing`.
+pub fn aim(antenna: Antenna, azimuth_deg: F64, elevation_deg: F64) -> Vector {
+  (east, north) = (vectors.vec3(1.0, 0.0, 0.0), vectors.vec3(0.0, 1.0, 0.0))
+  up = vectors.vec3(0.0, 0.0, 1.0)
+  level_ahead = lean(north, east, antenna.azimuth_deg)
+  level_right = lean(east, north, -antenna.azimuth_deg)
+  ahead = lean(level_ahead, up, -antenna.downtilt_deg)
+  tilted_up = lean(up, level_ahead, antenna.downtilt_deg)
+  right = lean(level_right, tilted_up, -antenna.roll_deg)
+  axis = lean(tilted_up, level_right, antenna.roll_deg)
+  lean(lean(ahead, right, azimuth_deg), axis, elevation_deg)
+}
+
+pub fn placed(antenna: Antenna, at: Vector) -> Antenna {
+  Antenna { ..antenna, east_m: at.x, north_m: at.y, height_m: at.z }
 }
