@@ -1,6 +1,6 @@
 import ./helpers { aim, dipole_at, is_near, placed }
 import ./pattern { Pattern }
-import ./site { Degrees }
+import ./site { Degrees, LossDb }
 
 // Its wavelength is one meter.
 const frequency = 299_792_458
@@ -134,4 +134,35 @@ test "on any mount, a path further from the axis isn't capped by that antenna" (
   expect not view(a, b).is_in_null
   path = between(a, b, hertz)
   expect path.loss_db == path.uncapped_db or path.loss_db == b.null_depth_db
+}
+
+// The mounts are in whole degrees, so that none is just a billionth of a degree from the axis.
+// That's the edge of the room for rounding, and rounding does decide there.
+test "turning the whole mast changes no loss, in a null of any depth" (
+  mounts: (Mount, Mount),
+  depths: (LossDb, LossDb),
+  turn: Angle,
+) {
+  off_deg = each(0.0, 0.000_001, 5.0, 10.0)
+  losses = [0, turn].map(by => {
+    first = Antenna { ..mounts.0.turned(0, by), null_depth_db: depths.0 }
+    second = Antenna { ..mounts.1.turned(0, by), null_depth_db: depths.1 }
+    (a, b) =
+      Pair { first, second, around_deg: 40.0, is_below: false, apart_m: 65.0 }.off_axis(off_deg)
+    between(a, b, frequency).loss_db
+  })
+
+  expect is_near(losses[0], losses[1])
+}
+
+test "an antenna on the axis gets all of a deep null, wherever the mast faces" {
+  rolled = Antenna {
+    ..dipole_at(0.0, 0.0, 0.0),
+    azimuth_deg: F64(each(-1..360)) + 0.386_873_553_291_739_2,
+    roll_deg: 91.0,
+    null_depth_db: 410.0,
+  }
+
+  other = placed(dipole_at(0.0, 0.0, 0.0), aim(rolled, 0.0, 90.0) * 65.0)
+  expect between(rolled, other, frequency).loss_db == 410.0
 }

@@ -17,7 +17,8 @@ const sidelobe_db = 15.0
 const null_half_angle_deg = 10.0
 
 // Stacked antennas with a 10 degree tilt are exactly on the null's edge, and rounding in the
-// rotation mustn't decide which side they fall on.
+// rotation mustn't decide which side they fall on. Nor may it move an antenna off the axis, where
+// the least angle would take hundreds of dB off a deep null.
 const rounding_deg = 1e-9
 
 pub fn is_in_null(elevation_deg: F64) -> Bool {
@@ -39,8 +40,9 @@ pub fn Pattern.gain_dbi(self, null_depth_db: F64, azimuth_deg: F64, elevation_de
 // A half-wave dipole's field is cos(pi/2 cos t) / sin t, at an angle t from its axis. The first
 // factor is rewritten so that it stays accurate close to the axis.
 fn dipole_drop_db(elevation_deg: F64) -> F64 {
-  from_axis = (90.0 - elevation_deg.abs()).to_radians()
-  if from_axis <= 0.0 { return F64.infinity() }
+  from_axis_deg = 90.0 - elevation_deg.abs()
+  if from_axis_deg <= rounding_deg { return F64.infinity() }
+  from_axis = from_axis_deg.to_radians()
   field = (pi * (from_axis / 2.0).sin().powi(2)).sin() / from_axis.sin()
   max(-20.0 * field.log10(), 0.0)
 }

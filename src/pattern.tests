@@ -23,11 +23,12 @@ test "the back and the sidelobes level off" {
 
 test "on the axis, the gain is the null depth below the peak" {
   pattern = each(Pattern.all)
-  gain = pattern.gain_dbi(33.0, each(0.0, 120.0), each(90.0, -90.0, 89.999_999_999_999_9))
-  expect gain == pattern.peak_dbi - 33.0
+  depth = each(33.0, 1000.0)
+  gain = pattern.gain_dbi(depth, each(0.0, 120.0), each(90.0, -90.0, 89.999_999_999_999_9))
+  expect gain == pattern.peak_dbi - depth
 }
 
-type Depth = F64 where 0.0 <= it <= 300.0
+type Depth = F64 where 0.0 <= it <= 1000.0
 type Azimuth = F64 where -180.0 <= it <= 180.0
 type Elevation = F64 where -90.0 <= it <= 90.0
 
