@@ -46,7 +46,7 @@ pub spec fn crosses_null(from: Antenna, to: Antenna) -> Bool {
 
   path =
     vectors.vec3(to.east_m - from.east_m, to.north_m - from.north_m, to.height_m - from.height_m)
-  seen = mount.inverse().rotate(path)
+  seen = mount.inverse().rotate(path * 1024.0.powi(10))  // Any length has the same direction.
   90.0 - seen.z.atan2(seen.x.hypot(seen.y)).to_degrees().abs() <= 10.0 + 1e-9
 }
 

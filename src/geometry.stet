@@ -9,9 +9,13 @@ import ./site { Antenna }
 // Azimuth is clockwise from the boresight, and elevation is toward the top of the antenna's axis.
 pub data Bearing { distance_m: F64, azimuth_deg: F64, elevation_deg: F64 }
 
+// The tiniest gaps have too few digits to rotate. A power of two gives them more, and rounds
+// nothing.
+const magnification = 1024.0.powi(10)
+
 pub fn bearing(from: Antenna, to: Antenna) -> Bearing {
   offset = position(to) - position(from)
-  local = mount(from).inverse().rotate(offset)
+  local = mount(from).inverse().rotate(offset * magnification)
   Bearing {
     distance_m: offset.x.hypot(offset.y).hypot(offset.z),  // Squaring could round a tiny gap to 0.
     azimuth_deg: -space.angle_of(local.xy()).to_degrees(),

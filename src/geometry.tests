@@ -51,3 +51,8 @@ test "on any mount, a bearing is the direction that the other antenna was put in
   expect (found.azimuth_deg - azimuth_deg).abs() <= 1e-9
   expect (found.elevation_deg - elevation_deg).abs() <= 1e-9
 }
+
+test "the smallest gap between antennas still has its direction" {
+  rolled = Antenna { ..dipole_at(0.0, 0.0, 0.0), azimuth_deg: 30.0, roll_deg: 15.0 }
+  expect sees(rolled, dipole_at(0.0, 0.0, each(1.0, 1e-300, 1e-322, 5e-324)), -90.0, 75.0)
+}
