@@ -60,6 +60,43 @@ fn input_dbm(mast: Site, carrier: Carrier, antenna: Size, receiver: Receiver) ->
   carrier.transmitter.power_dbm - path_db - filter_db
 }
 
+// Whether these are just the products that belong in the receiver's list, once each.
+pub spec fn has_right_products(
+  predictions: [Prediction],
+  frequencies: [Hertz],
+  max_order: Int,
+  receiver: Receiver,
+) -> Bool {
+  (count, low, high) = (frequencies.size, receiver.low_hz, receiver.high_hz)
+  every listed in predictions {
+    is_exact(listed.product, frequencies)
+      and listed.product.order <= max_order
+      and low <= listed.product.frequency_hz <= high
+      and products.is_canonical(listed.product.terms, count)
+  }
+    and every i in 0..predictions.size {
+      every j in 0..i { predictions[i].product.terms != predictions[j].product.terms }
+    }
+    and every terms: List<products.Term> {
+      if is_wanted(terms, frequencies, count, max_order, low, high) {
+        any listed in predictions { listed.product.terms == terms }
+      }
+    }
+}
+
+// Products of the same level go by order, and then by frequency.
+pub spec fn is_strongest_first(predictions: [Prediction]) -> Bool {
+  every i in 0..predictions.size {
+    every j in 0..i { may_precede(predictions[j], predictions[i]) }
+  }
+}
+
+spec fn may_precede(a: Prediction, b: Prediction) -> Bool {
+  if a.level.dbm != b.level.dbm { return a.level.dbm > b.level.dbm }
+  if a.product.order != b.product.order { return a.product.order < b.product.order }
+  a.product.frequency_hz <= b.product.frequency_hz
+}
+
 // Returns one receiver's list, as it's printed. `carriers_dbm` has a level for each frequency.
 fn predict(
   frequencies: [Hertz],
@@ -69,24 +106,13 @@ fn predict(
 ) -> List<Prediction> {
   require frequencies.is_sorted()
 
+  claim has_right_products(result, frequencies, max_order, receiver)
   claim every listed in result {
-    is_exact(listed.product, frequencies)
-      and listed.product.order <= max_order
-      and receiver.low_hz <= listed.product.frequency_hz <= receiver.high_hz
-      and products.is_canonical(listed.product.terms, frequencies.size)
+    mixer.is_level_of(listed.level, listed.product, carriers_dbm, receiver.intercept_dbm)
   }
 
-  claim every i in 0..result.size {
-    every j in 0..i { result[i].product.terms != result[j].product.terms }
-  }
-
-  claim every terms: List<products.Term> {
-    if is_wanted(
-      terms, frequencies, frequencies.size, max_order, receiver.low_hz, receiver.high_hz,
-    ) {
-      any listed in result { listed.product.terms == terms }
-    }
-  }
+  claim every listed in result { listed.level.dbm.is_finite() }
+  claim is_strongest_first(result)
 
   found = products.in_band(frequencies, max_order, receiver.low_hz, receiver.high_hz)
   var predictions = found.map(product => Prediction {

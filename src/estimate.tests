@@ -68,3 +68,11 @@ test "the faintest carriers that a site can have still make a product" {
 
   expect heard(mast) == [(1_000_000, 2.0 * -3000.0 - 10.0)]
 }
+
+test "products of the same level go by order, and then by frequency" {
+  // With an intercept this low, every product saturates at the one level that both carriers have.
+  var mast = stacked(Receiver { name: "R", low_hz: 1, high_hz: 302_000_000, intercept_dbm: -50.0 })
+  mast.antennas[0].transmitters[0].power_dbm = 40.0
+  expect heard(mast).all(listed => listed.1 == 10.0)
+  expect heard(mast).map(listed => listed.0 / 1_000_000) == [150, 151, 1, 300, 301, 302, 149, 152]
+}
