@@ -2,17 +2,20 @@
 import ./coupling
 import ./mixer
 import ./products { Hertz, MaxOrder, Product, is_exact, is_wanted }
-import ./site { Antenna, Receiver, Site, Transmitter }
+import ./site { Antenna, Dbm, LossDb, Receiver, Site, Transmitter }
 
 // A transmitter, and the position of its antenna in the site's list.
 pub data Carrier { transmitter: Transmitter, antenna: Size }
 
 pub data Prediction { product: Product, level: mixer.Level }
 
+// A receiver, and the position of its antenna in the site's list.
+pub data Listener { receiver: Receiver, antenna: Size }
+
 pub data Reception {
-  receiver: Receiver,
-  antenna: Size,
-  predictions: List<Prediction>,  // The strongest is first.
+  listener: Listener,
+  carriers_dbm: List<mixer.CarrierDbm>,  // Each carrier's level at this receiver's mixer.
+  predictions: List<Prediction>,         // The strongest is first.
 }
 
 // A term's signal is a position in `carriers`.
@@ -20,35 +23,81 @@ pub data Estimate { carriers: List<Carrier>, receptions: List<Reception> }
 
 // Everything is put in an order of its own, so that the file's order doesn't show.
 pub fn of(mast: Site) -> Estimate {
-  var carriers = List<Carrier>()
-  for at, antenna in mast.antennas {
-    for transmitter in antenna.transmitters { carriers.push(Carrier { transmitter, antenna: at }) }
-  }
+  // No transmitter or receiver is left out, repeated, or moved to another antenna.
+  claim is_permutation(result.carriers, carriers_on(mast.antennas))
+  claim is_permutation(result.receptions.map(each => each.listener), listeners_on(mast.antennas))
 
-  carriers.sort_by(carrier => (carrier.transmitter.frequency_hz, carrier.transmitter.name[..]))
-  frequencies = carriers.map(carrier => carrier.transmitter.frequency_hz)
+  claim every reception in result.receptions { is_right(reception, mast, result.carriers) }
 
-  var receptions = List<Reception>()
-  for at, antenna in mast.antennas {
-    for receiver in antenna.receivers {
-      levels = carriers.map(carrier => input_dbm(mast, carrier, at, receiver))
-      predictions = predict(frequencies, levels, mast.max_order, receiver)
-      receptions.push(Reception { receiver, antenna: at, predictions })
+  // The harms, stated without the formulas: a product that's stronger than a transmitter in it, and
+  // a null that hides more of a carrier than its depth.
+  claim every reception in result.receptions { gains_no_power(reception, result.carriers) }
+  claim every reception in result.receptions {
+    every at, carrier in result.carriers {
+      is_within_null_depths(reception.carriers_dbm[at], mast.antennas, carrier, reception.listener)
     }
   }
 
-  receptions.sort_by(reception => reception.receiver.name[..])
+  carriers = all_carriers(mast.antennas)
+  receptions = all_listeners(mast.antennas).map(listener => receive(mast, carriers, listener))
   Estimate { carriers, receptions }
 }
 
-// The carrier's level at the mixer of a receiver on this antenna. If they share the antenna, only
-// the receiver's filter is between them.
-fn input_dbm(mast: Site, carrier: Carrier, antenna: Size, receiver: Receiver) -> mixer.CarrierDbm {
-  frequency = carrier.transmitter.frequency_hz
-  path_db = if carrier.antenna == antenna {
+fn all_carriers(antennas: [Antenna]) -> List<Carrier> {
+  claim is_permutation(result, carriers_on(antennas))
+  claim result.sorted((a, b) => a.transmitter.frequency_hz < b.transmitter.frequency_hz)
+
+  var carriers = List<Carrier>()
+  for at, antenna in antennas {
+    invariant identical(carriers, carriers_on(antennas[..at]))
+
+    carriers += antenna.transmitters.map(transmitter => Carrier { transmitter, antenna: at })
+  }
+
+  carriers.sort_by(carrier => (carrier.transmitter.frequency_hz, carrier.transmitter.name[..]))
+  carriers
+}
+
+fn all_listeners(antennas: [Antenna]) -> List<Listener> {
+  claim is_permutation(result, listeners_on(antennas))
+
+  var listeners = List<Listener>()
+  for at, antenna in antennas {
+    invariant identical(listeners, listeners_on(antennas[..at]))
+
+    listeners += antenna.receivers.map(receiver => Listener { receiver, antenna: at })
+  }
+
+  listeners.sort_by(listener => listener.receiver.name[..])
+  listeners
+}
+
+fn receive(mast: Site, carriers: [Carrier], listener: Listener) -> Reception {
+  claim identical(result.listener, listener)
+  claim is_right(result, mast, carriers) and gains_no_power(result, carriers)
+  claim every at, carrier in carriers {
+    is_within_null_depths(result.carriers_dbm[at], mast.antennas, carrier, listener)
+  }
+
+  frequencies = carriers.map(carrier => carrier.transmitter.frequency_hz)
+  carriers_dbm = carriers.map(carrier => input_dbm(mast.antennas, carrier, listener))
+  predictions = predict(frequencies, carriers_dbm, mast.max_order, listener.receiver)
+  Reception { listener, carriers_dbm, predictions }
+}
+
+// The carrier's level at the receiver's mixer. If they share an antenna, only the receiver's filter
+// is between them.
+fn input_dbm(antennas: [Antenna], carrier: Carrier, listener: Listener) -> mixer.CarrierDbm {
+  claim arrives_at(result, antennas, carrier, listener)
+  claim result <= carrier.transmitter.power_dbm
+  claim is_within_null_depths(result, antennas, carrier, listener)
+
+  (frequency, receiver) = (carrier.transmitter.frequency_hz, listener.receiver)
+  (from, to) = (antennas[carrier.antenna], antennas[listener.antenna])
+  path_db = if carrier.antenna == listener.antenna {
     0.0
   } else {
-    coupling.between(mast.antennas[carrier.antenna], mast.antennas[antenna], frequency).loss_db
+    coupling.between(from, to, frequency).loss_db
   }
 
   filter_db = if receiver.low_hz <= frequency <= receiver.high_hz {
@@ -57,7 +106,81 @@ fn input_dbm(mast: Site, carrier: Carrier, antenna: Size, receiver: Receiver) ->
     receiver.rejection_db
   }
 
-  carrier.transmitter.power_dbm - path_db - filter_db
+  power_dbm = carrier.transmitter.power_dbm
+  proof less_loss_leaves_more(
+    power_dbm, path_db, from.null_depth_db, filter_db, receiver.rejection_db,
+  )
+  proof less_loss_leaves_more(
+    power_dbm, path_db, to.null_depth_db, filter_db, receiver.rejection_db,
+  )
+  power_dbm - path_db - filter_db
+}
+
+// Rounding keeps two results in order.
+proof fn less_loss_leaves_more(dbm: Dbm, path: F64, depth: LossDb, filter: LossDb, most: LossDb) {
+  claim if 0.0 <= path <= depth and filter <= most { dbm - path - filter >= dbm - depth - most }
+}
+
+// Returns one receiver's list, as it's printed. `carriers_dbm` has a level for each frequency.
+fn predict(
+  frequencies: [Hertz],
+  carriers_dbm: [mixer.CarrierDbm],
+  max_order: MaxOrder,
+  receiver: Receiver,
+) -> List<Prediction> {
+  require frequencies.is_sorted()
+
+  claim has_right_products(result, frequencies, max_order, receiver)
+  claim every listed in result {
+    mixer.is_level_of(listed.level, listed.product, carriers_dbm, receiver.intercept_dbm)
+  }
+
+  claim every listed in result { listed.level.dbm.is_finite() }
+  claim is_strongest_first(result)
+
+  found = products.in_band(frequencies, max_order, receiver.low_hz, receiver.high_hz)
+  var predictions = found.map(product => Prediction {
+    product,
+    level: mixer.level(product, carriers_dbm, receiver.intercept_dbm),
+  })
+
+  predictions.sort_by(
+    listed => (-listed.level.dbm, listed.product.order, listed.product.frequency_hz)
+  )
+  predictions
+}
+
+// The rest of this file defines the words that the claims use.
+
+pub spec fn carriers_on(antennas: [Antenna]) -> [Carrier] {
+  last = antennas.last() else return []
+  at = antennas.size - 1
+  carriers_on(antennas[..at])
+    + last.transmitters.map(transmitter => Carrier { transmitter, antenna: at })
+}
+
+pub spec fn listeners_on(antennas: [Antenna]) -> [Listener] {
+  last = antennas.last() else return []
+  at = antennas.size - 1
+  listeners_on(antennas[..at]) + last.receivers.map(receiver => Listener { receiver, antenna: at })
+}
+
+// Whether this is what its receiver should be told, given the site's carriers.
+pub spec fn is_right(reception: Reception, mast: Site, carriers: [Carrier]) -> Bool {
+  Reception { listener, carriers_dbm, predictions } = reception
+  frequencies = carriers.map(carrier => carrier.transmitter.frequency_hz)
+  has_right_products(predictions, frequencies, mast.max_order, listener.receiver)
+    and is_strongest_first(predictions)
+    and carriers_dbm.size == carriers.size
+    and every at, carrier in carriers {
+      arrives_at(carriers_dbm[at], mast.antennas, carrier, listener)
+    }
+    and every listed in predictions {
+      listed.level.dbm.is_finite()
+        and mixer.is_level_of(
+          listed.level, listed.product, carriers_dbm, listener.receiver.intercept_dbm,
+        )
+    }
 }
 
 // Whether these are just the products that belong in the receiver's list, once each.
@@ -97,31 +220,42 @@ spec fn may_precede(a: Prediction, b: Prediction) -> Bool {
   a.product.frequency_hz <= b.product.frequency_hz
 }
 
-// Returns one receiver's list, as it's printed. `carriers_dbm` has a level for each frequency.
-fn predict(
-  frequencies: [Hertz],
-  carriers_dbm: [mixer.CarrierDbm],
-  max_order: MaxOrder,
-  receiver: Receiver,
-) -> List<Prediction> {
-  require frequencies.is_sorted()
+// Whether `dbm` is the carrier's power, less its path's capped loss and what the filter takes off.
+pub spec fn arrives_at(
+  dbm: F64,
+  antennas: [Antenna],
+  carrier: Carrier,
+  listener: Listener,
+) -> Bool {
+  from = antennas.get(carrier.antenna) else return false
+  to = antennas.get(listener.antenna) else return false
+  (sent, receiver) = (carrier.transmitter, listener.receiver)
+  is_outside = sent.frequency_hz < receiver.low_hz or sent.frequency_hz > receiver.high_hz
+  filter_db = if is_outside { receiver.rejection_db } else { 0.0 }
+  if carrier.antenna == listener.antenna { return dbm == sent.power_dbm - filter_db }
+  dbm == sent.power_dbm - coupling.between(from, to, sent.frequency_hz).loss_db - filter_db
+}
 
-  claim has_right_products(result, frequencies, max_order, receiver)
-  claim every listed in result {
-    mixer.is_level_of(listed.level, listed.product, carriers_dbm, receiver.intercept_dbm)
+pub spec fn gains_no_power(reception: Reception, carriers: [Carrier]) -> Bool {
+  every listed in reception.predictions {
+    every term in listed.product.terms {
+      carriers.get(term.signal) is some(carrier)
+        and listed.level.dbm <= carrier.transmitter.power_dbm
+    }
   }
+}
 
-  claim every listed in result { listed.level.dbm.is_finite() }
-  claim is_strongest_first(result)
-
-  found = products.in_band(frequencies, max_order, receiver.low_hz, receiver.high_hz)
-  var predictions = found.map(product => Prediction {
-    product,
-    level: mixer.level(product, carriers_dbm, receiver.intercept_dbm),
-  })
-
-  predictions.sort_by(
-    listed => (-listed.level.dbm, listed.product.order, listed.product.frequency_hz)
-  )
-  predictions
+// Whether a carrier that arrives at `dbm` has lost no more than its filter and the depth of any
+// null on its path.
+pub spec fn is_within_null_depths(
+  dbm: F64,
+  antennas: [Antenna],
+  carrier: Carrier,
+  listener: Listener,
+) -> Bool {
+  from = antennas.get(carrier.antenna) else return false
+  to = antennas.get(listener.antenna) else return false
+  (power_dbm, rejection_db) = (carrier.transmitter.power_dbm, listener.receiver.rejection_db)
+  (not coupling.crosses_null(from, to) or dbm >= power_dbm - from.null_depth_db - rejection_db)
+    and (not coupling.crosses_null(to, from) or dbm >= power_dbm - to.null_depth_db - rejection_db)
 }

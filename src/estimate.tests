@@ -55,7 +55,7 @@ test "a product is listed under every receiver that it lands in" {
   receiver = listening(149_000_000, 149_000_000)
   var mast = stacked(receiver)
   mast.antennas[1].receivers.push(Receiver { ..receiver, name: "Q" })
-  expect of(mast).receptions.map(each => "{each.receiver.name} {each.predictions.size}")
+  expect of(mast).receptions.map(each => "{each.listener.receiver.name} {each.predictions.size}")
     == ["Q 1", "R 1"]
 }
 

@@ -107,10 +107,10 @@ fn receiver_section(mast: Site, carriers: [Carrier], reception: Reception) -> Te
     ])
   }
 
-  receiver = reception.receiver
+  receiver = reception.listener.receiver
   band = "{megahertz(receiver.low_hz)} to {megahertz(receiver.high_hz)} MHz"
   section(
-    "Receiver {receiver.name} on {mast.antennas[reception.antenna].name}, {band}, up to order {mast.max_order}",
+    "Receiver {receiver.name} on {mast.antennas[reception.listener.antenna].name}, {band}, up to order {mast.max_order}",
     ["MHz", "Order", "Level dBm", "Product", "Note"],
     [:right, :right, :right],
     rows,
