@@ -3,7 +3,8 @@ import json
 import random
 import server/scenarios { CommandResult, run_command, start_command }
 import ./helpers { dipole_at }
-import ./site { Antenna, Receiver, Site, Transmitter }
+import ./pattern { Pattern }
+import ./site { Antenna, Degrees, LossDb, Receiver, Site, Transmitter }
 
 const example: Str = embed "../examples/hilltop.json"
 const example_report: Str = embed "../examples/hilltop.txt"
@@ -38,30 +39,63 @@ test "a reader that goes away ends the tool with 141" with scenarios {
   })
 }
 
-// Few frequencies and one power make ties, which is where the file's order could show through.
+// Few frequencies and powers make ties, which is where the file's order could show through. Names
+// are unique, but in no order and of both cases.
 type Channel = Int where 10 <= it <= 14
-type Slot = Int where 0 <= it <= 2
-type Plan = List<(Slot, Channel)> where it.size <= 6
+type Small = Int where 0 <= it <= 2
+type Prefix = a | b | upper_a
 
-fn site_of(plan: Plan) -> Site {
-  var antennas = List.filled_by(3, at => Antenna { ..dipole_at(0.0, 0.0, F64(at)), name: "a{at}" })
-  for at, (slot, channel) in plan {
-    antennas[slot].transmitters.push(Transmitter {
-      name: "t{at}",
-      frequency_hz: channel,
-      power_dbm: 0.0,
+data Mount { prefix: Prefix, east: Small, tilt: Degrees, pattern: Pattern, depth: LossDb }
+data Radio { prefix: Prefix, mount: Small, channel: Channel, power: Small, rejection: Small }
+
+type Mounts = List<Mount> where 1 <= it.size <= 4
+type Radios = List<Radio> where it.size <= 6
+type Order = Int where 1 <= it <= 4
+
+fn Prefix.with_number(self, number: Int) -> Text {
+  if self == :upper_a { "A{number}" } else { "{@name}{number}" }
+}
+
+fn site_of(mounts: Mounts, radios: Radios, max_order: Order) -> Site {
+  var antennas = List<Antenna>()
+  for at, mount in mounts {
+    antennas.push(Antenna {
+      ..dipole_at(F64(mount.east), 0.0, F64(at)),
+      name: mount.prefix.with_number(at),
+      downtilt_deg: mount.tilt,
+      pattern: mount.pattern,
+      null_depth_db: mount.depth,
     })
-
-    antennas[slot].receivers.push(Receiver { name: "r{at}", low_hz: channel - 1, high_hz: channel })
   }
 
-  Site { max_order: 3, antennas }
+  for at, radio in radios {
+    (name, hertz) = (radio.prefix.with_number(at), radio.channel * 10_000_000)
+    antennas[radio.mount % mounts.size].transmitters.push(Transmitter {
+      name,
+      frequency_hz: hertz,
+      power_dbm: F64(20 * radio.power),
+    })
+
+    antennas[at % 2 % mounts.size].receivers.push(Receiver {
+      name,
+      low_hz: hertz - 10_000_000,
+      high_hz: hertz,
+      rejection_db: F64(20 * radio.rejection),
+    })
+  }
+
+  Site { max_order, antennas }
 }
 
 fn report_from_file(mast: Site) -> Text { report.of(site.parse(json.encode(mast))) }
 
-test "the order of the file doesn't change the report" (plan: Plan, seed: u32) {
-  mast = site_of(plan)
+test "the order of the file doesn't change the report" (
+  mounts: Mounts,
+  radios: Radios,
+  max_order: Order,
+  seed: u32,
+) {
+  mast = site_of(mounts, radios, max_order)
   var shuffled = copy mast, rng = random.new(seed)
   rng.shuffle(edit shuffled.antennas)
   for edit antenna in shuffled.antennas {

@@ -3,6 +3,8 @@ import json { Json }
 import ./pattern { Pattern }
 import ./products { Hertz, MaxOrder }
 
+part proofs/site
+
 // These ranges are far wider than any real site needs. They keep every result finite.
 pub type Meters = F64 where -100_000.0 <= it <= 100_000.0
 pub type Degrees = F64 where -360.0 <= it <= 360.0
@@ -45,25 +47,88 @@ pub Site is Json
 
 pub data InvalidSite { message: Text }
 
-// Reads and checks a site. Its antennas come back in order of name, so that nothing after this can
-// depend on the order that they had in the file.
+// Reads and checks a site.
 pub fn parse(source: [u8]) -> Site {
-  var site = json.decode_strict<Site>(source, accepts_non_finite: false) catch e {
+  claim if json.decode_strict<Site>(source, accepts_non_finite: false) returns decoded {
+    if checked(decoded) returns site { succeeds and identical(result, site) }
+  }
+
+  claim if succeeds { is_valid(result.antennas) }
+
+  written = json.decode_strict<Site>(source, accepts_non_finite: false) catch e {
     fail InvalidSite { message: describe(e) }
   }
 
-  site.antennas.sort_by(antenna => antenna.name[..])
-  check_names("antennas", site.antennas.map(antenna => antenna.name))
+  checked(written)
+}
+
+// Each of the site's lists comes back in order of name, so that nothing after this can depend on
+// the order of the file.
+fn checked(written: Site) -> Site {
+  claim succeeds == is_valid(in_order(written.antennas))
+  claim if succeeds {
+    identical(result, Site { ..written, antennas: in_order(written.antennas) })
+  }
+
+  antennas = in_order(written.antennas)
+  check_names("antennas", antennas.map(antenna => antenna.name))
   check_names(
     "transmitters",
-    site.antennas.flat_map(antenna => antenna.transmitters.map(each => each.name)),
+    antennas.flat_map(antenna => antenna.transmitters.map(each => each.name)),
   )
-  check_names(
-    "receivers",
-    site.antennas.flat_map(antenna => antenna.receivers.map(each => each.name)),
-  )
-  check_places(site.antennas)
-  site
+  check_names("receivers", antennas.flat_map(antenna => antenna.receivers.map(each => each.name)))
+  check_places(antennas)
+  Site { ..written, antennas }
+}
+
+// No name is used twice, and no two antennas are in one place.
+pub spec fn is_valid(antennas: [Antenna]) -> Bool {
+  are_unique(antennas.map(antenna => antenna.name))
+    and are_unique(antennas.flat_map(antenna => antenna.transmitters.map(each => each.name)))
+    and are_unique(antennas.flat_map(antenna => antenna.receivers.map(each => each.name)))
+    and are_apart(antennas)
+}
+
+spec fn are_unique(names: [Name]) -> Bool { names.all_distinct(name => name) }
+
+spec fn are_apart(antennas: [Antenna]) -> Bool {
+  antennas.all_distinct(antenna => (antenna.east_m, antenna.north_m, antenna.height_m))
+}
+
+fn in_order(antennas: [Antenna]) -> List<Antenna> {
+  claim is_permutation(result, antennas.map(antenna => antenna.in_order()))
+  claim result.sorted((a, b) => a.name < b.name)
+
+  antennas.map(antenna => antenna.in_order()).sorted_by(antenna => antenna.name[..])
+}
+
+fn Antenna.in_order(self) -> Antenna {
+  claim is_same_antenna(self, result)
+
+  Antenna {
+    ..self,
+    transmitters: @transmitters.sorted_by(each => each.name[..]),
+    receivers: @receivers.sorted_by(each => each.name[..]),
+  }
+}
+
+// Whether two antennas differ only in the order of their transmitters and receivers.
+spec fn is_same_antenna(a: Antenna, b: Antenna) -> Bool {
+  identical(Antenna { ..a, transmitters: b.transmitters, receivers: b.receivers }, b)
+    and is_permutation(a.transmitters, b.transmitters)
+    and is_permutation(a.receivers, b.receivers)
+}
+
+// Any reordering of an accepted file is accepted too, and gives the very same site. `moved` has the
+// antennas of `a` in the order of `b`.
+pub proof fn file_order_is_lost(a: Site, moved: [Antenna], b: Site) {
+  require a.max_order == b.max_order
+  require is_permutation(a.antennas, moved), moved.size == b.antennas.size
+  require every at, antenna in moved { is_same_antenna(antenna, b.antennas[at]) }
+
+  claim if checked(a) returns site { identical(checked(b), site) }
+
+  if is_valid(in_order(a.antennas)) { same_antennas_agree(a.antennas, moved, b.antennas) }
 }
 
 fn describe(problem: json.Error) -> Text {
@@ -72,8 +137,14 @@ fn describe(problem: json.Error) -> Text {
 
 // A transmitter that was pasted in twice would otherwise repeat every one of its products.
 fn check_names(kind: Str, names: [Name]) {
+  claim succeeds == are_unique(names)
+
   var seen = Set<Text>()
-  for name in names {
+  for at, name in names {
+    invariant every other in seen { names[..at].has(other) }
+    invariant every other in names[..at] { seen.has(other) }
+    invariant are_unique(names[..at])
+
     if seen.has(name) {
       fail InvalidSite { message: "two {kind} are named \"{name}\"" }
     }
@@ -84,6 +155,8 @@ fn check_names(kind: Str, names: [Name]) {
 
 // There's no direction between two antennas in the same place.
 fn check_places(antennas: [Antenna]) {
+  claim succeeds == are_apart(antennas)
+
   for at, second in antennas {
     for first in antennas[..at] {
       if first.height_m == second.height_m

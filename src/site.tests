@@ -80,3 +80,8 @@ test "a damaged file is read or refused, without a panic" (position: u16, new_by
   if new_byte is some(byte) { source[at] = byte } else { source.truncate(at) }
   _ = parse(source) catch e { expect not e.message.is_empty() }
 }
+
+test "a field can't be given twice, since its order would then matter" {
+  expect refusal_with(`"max_order": 3`, `"max_order": 3, "max_order": 5`)
+    == "max_order: appears twice"
+}
