@@ -1,5 +1,6 @@
 // The engineer's description of a mast, and how it's read from JSON.
 import json { Json }
+import unicode
 import ./pattern { Pattern }
 import ./products { Hertz, MaxOrder }
 
@@ -14,7 +15,9 @@ pub type LossDb = F64 where 0.0 <= it <= 1000.0
 pub type Name = Text where is_name(it), "must be printable text, with no space at either end"
 
 fn is_name(text: Str) -> Bool {
-  not text.is_empty() and text == text.trim() and not text.chars.any(c => c.is_unsafe_to_print())
+  not text.is_empty()
+    and text == unicode.trim(text)
+    and not text.chars.any(c => c.is_unsafe_to_print())
 }
 
 pub data Transmitter { name: Name, frequency_hz: Hertz, power_dbm: Dbm }

@@ -43,7 +43,7 @@ test "a bad value is refused, with its place" {
   expect refusal_with("150", "150.5") == "{transmitter}.frequency_hz: must be a whole number"
   expect refusal_with("150", "0") == "{transmitter}.frequency_hz: must be 1 to 3000000000000"
   expect refusal_with("40", `"NaN"`) == "{transmitter}.power_dbm: must be a finite number"
-  expect refusal_with(`"T"`, each(`"T\n"`, `""`, `"T "`))
+  expect refusal_with(`"T"`, each(`"T\n"`, `""`, `"T "`, `"T\u00a0"`, `"\u3000"`))
     == "{transmitter}.name: must be printable text, with no space at either end"
   expect refusal_with(`"max_order": 3`, `"max_order": 0`) == "max_order: must be 1 to 1000"
   expect refusal_with("35", "-35") == "antennas[0].null_depth_db: must be 0.0 to 1000.0"
