@@ -1,20 +1,26 @@
 #!/usr/bin/env python3
-"""Checks the built program's report on a crowded mast against a plain model of README.md."""
+"""Checks the built program's whole report, on many masts, against a plain model of README.md."""
 import collections
 import itertools
 import json
 import math
 import os
 import random
+import re
 import subprocess
 
 # Peak gain, vertical and horizontal beamwidths, and front-to-back ratio.
 PATTERNS = {"dipole": (2.15, None, 360, 0), "collinear": (8.15, 16, 360, 0),
             "yagi": (12, 45, 55, 20), "panel": (16, 10, 65, 25)}
-MAX_ORDER = 4
+DEFAULTS = {"east_m": 0, "north_m": 0, "azimuth_deg": 0, "downtilt_deg": 0, "roll_deg": 0,
+            "transmitters": [], "receivers": [], "intercept_dbm": 20, "rejection_db": 0}
+LIGHT = 299792458
+
+Product = collections.namedtuple("Product", "hertz order level note")
+seen = collections.Counter()  # How often each case that's worth trying has come up.
 
 
-def make_site(rng):
+def crowded_site(rng):
     def channel():
         return rng.choice([150, 300, 450]) * 10**6 + 12500 * rng.randrange(200)
 
@@ -31,11 +37,53 @@ def make_site(rng):
                               "power_dbm": rng.uniform(30, 50)} for j in "xy"],
             "receivers": [{"name": f"r{i}", "low_hz": low, "high_hz": low + 12500,
                            "intercept_dbm": rng.uniform(0, 30), "rejection_db": 30}]})
-    return antennas
+    return {"max_order": 4, "antennas": antennas}
+
+
+def small_site(rng, max_order):
+    """Returns a site whose round numbers make ties, stacks and products on a band's edge."""
+    def channel():
+        return rng.randrange(1, 9) * 50 * 10**6
+
+    def name(kind):
+        return f"{rng.choice('abAB')}{kind}{next(numbers)}"
+
+    def angle():
+        return rng.choice([0, 0, 10, 90, -180, rng.uniform(-360, 360)])
+
+    numbers = itertools.count(8)
+    places = list(itertools.product([0, 0.3, -4], [0, 2], [0, 0.5, 3, 30]))
+    antennas = [{"name": name("a"), "east_m": east, "north_m": north, "height_m": height,
+                 "azimuth_deg": angle(), "downtilt_deg": angle(), "roll_deg": angle(),
+                 "pattern": rng.choice(list(PATTERNS)),
+                 "null_depth_db": rng.choice([0, 30, 1000, rng.uniform(0, 80)]),
+                 "transmitters": [], "receivers": []}
+                for east, north, height in rng.sample(places, rng.randint(1, 5))]
+    for _ in range(rng.randint(0, 5 if max_order <= 5 else 3)):
+        rng.choice(antennas)["transmitters"].append({
+            "name": name("t"), "frequency_hz": channel(),
+            "power_dbm": rng.choice([0, 40, rng.uniform(-30, 60)])})
+    for _ in range(rng.randint(0, 3)):
+        edges = sorted(channel() + rng.choice([0, 0, 1, -1]) for _ in range(2))
+        rng.choice(antennas)["receivers"].append({
+            "name": name("r"), "low_hz": edges[0], "high_hz": edges[1],
+            "intercept_dbm": rng.choice([20, rng.uniform(-30, 40)]),
+            "rejection_db": rng.choice([0, 25])})
+    return {"max_order": max_order, "antennas": antennas}
+
+
+def rewritten(value, rng):
+    """Returns the same site, with its lists and fields shuffled and its defaults left out."""
+    if isinstance(value, list):
+        return [rewritten(item, rng) for item in rng.sample(value, len(value))]
+    if isinstance(value, dict):
+        fields = rng.sample(list(value.items()), len(value))
+        return {key: rewritten(item, rng) for key, item in fields if DEFAULTS.get(key) != item}
+    return value
 
 
 def view(a, b):
-    """Returns the distance from a to b, a's gain that way, and whether that's in a's null."""
+    """Returns the distance, azimuth and elevation from a to b, a's gain, and if it's in a null."""
     def blend(u, v, angle):
         return [x * math.cos(angle) + y * math.sin(angle) for x, y in zip(u, v)]
 
@@ -46,75 +94,175 @@ def view(a, b):
     offset = [b[k] - a[k] for k in ("east_m", "north_m", "height_m")]
     x, y, z = (sum(p * q for p, q in zip(axis, offset)) for axis in (ahead, right, up))
     distance = math.hypot(*offset)
-    azimuth, elevation = math.atan2(y, x), math.asin(z / distance)
+    azimuth = math.degrees(math.atan2(y, x))
+    elevation = round(math.degrees(math.atan2(z, math.hypot(x, y))), 10)
 
     peak, vertical, horizontal, back = PATTERNS[a["pattern"]]
-    drop = -20 * math.log10(math.cos(math.pi / 2 * math.sin(elevation)) / math.cos(elevation))
+    drop = math.inf
+    if abs(elevation) < 90:
+        drop = -20 * math.log10(math.cos(math.pi / 2 * z / distance) * distance / math.hypot(x, y))
     if vertical:
-        drop = max(drop, min(12 * (math.degrees(elevation) / vertical) ** 2, 15))
-    drop += min(12 * (math.degrees(azimuth) / horizontal) ** 2, back)
-    return distance, peak - min(drop, a["null_depth_db"]), abs(math.degrees(elevation)) >= 80
+        drop = max(drop, min(12 * (elevation / vertical) ** 2, 15))
+    drop += min(12 * (azimuth / horizontal) ** 2, back)
+    return distance, azimuth, elevation, peak - min(drop, a["null_depth_db"]), abs(elevation) >= 80
 
 
-def loss(a, b, hertz):
-    if a is b:
-        return 0
-    (distance, gain_a, null_a), (_, gain_b, null_b) = view(a, b), view(b, a)
-    free_space = 20 * math.log10(4 * math.pi * distance * hertz / 299792458)
+def path(a, b, hertz):
+    """Returns the free-space loss, the loss before the null cap, and the loss after it."""
+    (distance, _, _, gain_a, null_a), (*_, gain_b, null_b) = view(a, b), view(b, a)
+    free_space = 20 * math.log10(4 * math.pi * distance * hertz / LIGHT)
+    uncapped = max(free_space - gain_a - gain_b, 0)
     caps = [a["null_depth_db"]] * null_a + [b["null_depth_db"]] * null_b
-    return min([max(free_space - gain_a - gain_b, 0)] + caps)
-
-
-def expected_rows(antennas):
-    """Returns a figure in dB for each row of the coupling table and of the receivers' tables."""
-    signals = {t["name"]: (a, t) for a in antennas for t in a["transmitters"]}
-    rows = {(name, b["name"]): loss(a, b, t["frequency_hz"])
-            for name, (a, t) in signals.items() for b in antennas if a is not b}
-    receivers = [(a, r) for a in antennas for r in a["receivers"]]
-    signed = [(name, sign) for name in signals for sign in (1, -1)]
-    for order in range(1, MAX_ORDER + 1):
-        for parts in itertools.combinations_with_replacement(signed, order):
-            if any((name, -sign) in parts for name, sign in parts):
-                continue
-            hertz = sum(sign * signals[name][1]["frequency_hz"] for name, sign in parts)
-            for antenna, r in receivers:
-                if r["low_hz"] <= hertz <= r["high_hz"]:
-                    counts = collections.Counter(parts)
-                    terms = frozenset((name, sign * n) for (name, sign), n in counts.items())
-                    levels = [arriving(*signals[name], antenna, r) for name, _ in parts]
-                    ways = len(set(itertools.permutations(parts))) / math.comb(order, order // 2)
-                    level = sum(levels) - (order - 1) * r["intercept_dbm"] + 20 * math.log10(ways)
-                    rows[r["name"], terms, hertz, order] = min(level, *levels)
-    return rows
+    return free_space, uncapped, min([uncapped] + caps)
 
 
 def arriving(source, transmitter, antenna, r):
     hertz = transmitter["frequency_hz"]
+    loss = 0 if source is antenna else path(source, antenna, hertz)[2]
     rejection = 0 if r["low_hz"] <= hertz <= r["high_hz"] else r["rejection_db"]
-    return transmitter["power_dbm"] - loss(source, antenna, hertz) - rejection
+    return transmitter["power_dbm"] - loss - rejection
 
 
-def printed_rows(report):
-    _, coupling, *receivers = (section.splitlines() for section in report.split("\n\n"))
-    for cells in map(str.split, coupling[2:]):
-        yield (cells[0], cells[2]), float(cells[5])
-    for title, _, *lines in receivers:
-        for line in lines:
-            megahertz, order, level, *words = line.replace("- ", "-").replace("+ ", "").split()
-            terms = set()
-            for word in set(words) - {"carrier", "saturated"}:
-                times, _, name = word.lstrip("-").rpartition("*")
-                terms.add((name, int(times or 1) * (-1 if word[0] == "-" else 1)))
-            hertz = int(megahertz.replace(".", ""))
-            yield (title.split()[1], frozenset(terms), hertz, int(order)), float(level)
+def megahertz(hertz):
+    return f"{hertz // 10**6}.{hertz % 10**6:06}"
 
 
-antennas = make_site(random.Random(1))
-report = subprocess.run([os.environ["PROGRAM"], "-"], check=True, capture_output=True, text=True,
-                        input=json.dumps({"max_order": MAX_ORDER, "antennas": antennas})).stdout
-expected, printed = expected_rows(antennas), list(printed_rows(report))
-assert all(note in report for note in ("null cap", "saturated")), "the site misses a case"
-assert collections.Counter(key for key, _ in printed) == collections.Counter(expected.keys())
-for key, figure in printed:
-    assert abs(figure - expected[key]) <= 0.0051, (key, figure, expected[key])
-print(f"{len(printed)} rows agree")
+def direction_rows(antennas):
+    for a, b in itertools.permutations(antennas, 2):
+        distance, azimuth, elevation, gain, is_in_null = view(a, b)
+        if abs(round(elevation, 2)) == 90:
+            azimuth = "-"
+        elif round(azimuth, 2) == -180:
+            azimuth = 180
+        seen.update({"on the axis": azimuth == "-", "straight behind": azimuth == 180,
+                     "in a null": is_in_null, "on a null's edge": abs(elevation) == 80})
+        yield [a["name"], b["name"], distance, azimuth, elevation, gain] + ["in null"] * is_in_null
+
+
+def coupling_rows(antennas, signals):
+    for (a, t), b in itertools.product(signals, antennas):
+        if a is b:
+            continue
+        hertz = t["frequency_hz"]
+        free_space, uncapped, loss = path(a, b, hertz)
+        is_near = view(a, b)[0] < LIGHT / hertz
+        notes = [f"null cap, from {uncapped:.2f}"] * (loss < uncapped) + ["near field"] * is_near
+        seen.update({"null cap": loss < uncapped, "near field": is_near, "no loss": uncapped == 0})
+        note = ["; ".join(notes)] if notes else []
+        yield [t["name"], a["name"], b["name"], megahertz(hertz), free_space, loss] + note
+
+
+def mixes(signals, max_order):
+    """Returns each mix's frequency and parts. A part is a signal's position and a sign."""
+    signed = [(at, sign) for at in range(len(signals)) for sign in (1, -1)]
+    return [(sum(sign * signals[at][1]["frequency_hz"] for at, sign in parts), parts)
+            for order in range(1, max_order + 1)
+            for parts in itertools.combinations_with_replacement(signed, order)
+            if not any((at, -sign) in parts for at, sign in parts)]
+
+
+def products(signals, all_mixes, antenna, r):
+    """Returns the receiver's products, by their formulas."""
+    carriers = [arriving(a, t, antenna, r) for a, t in signals]
+    found = {}
+    for hertz, parts in all_mixes:
+        if not r["low_hz"] <= hertz <= r["high_hz"]:
+            continue
+        order, counts = len(parts), collections.Counter(parts)
+        formula = ""
+        for at, sign in sorted(counts, key=lambda part: (-part[1], part[0])):
+            times = f"{counts[at, sign]}*" if counts[at, sign] > 1 else ""
+            formula += f" {'+' if sign > 0 else '-'} {times}{signals[at][1]['name']}"
+        ways = math.factorial(order) / math.prod(map(math.factorial, counts.values()))
+        levels = [carriers[at] for at, _ in parts]
+        level = sum(levels) - (order - 1) * r["intercept_dbm"]
+        level += 20 * math.log10(ways / math.comb(order, order // 2))
+        note = ["carrier"] if order == 1 else ["saturated"] * (level > min(levels))
+        seen.update(note + [f"order {order}"] + ["on a band's edge"] * (hertz == r["high_hz"]))
+        found[formula[3:]] = Product(hertz, order, min(level, *levels), note)
+    return found
+
+
+def cells(lines):
+    return [re.split(r"  +", line.strip()) for line in lines]
+
+
+def check_section(section, title, headings, rows):
+    """Checks every cell in its place. Text is exact, and a figure is rounded to two places."""
+    printed_title, *lines = section
+    assert printed_title == title, (printed_title, title)
+    expected = [headings.split(",")] + rows if rows else [["None."]]
+    assert len(lines) == len(expected), (title, len(lines), len(expected))
+    for printed, row in zip(cells(lines), expected):
+        assert len(printed) == len(row), (printed, row)
+        for text, value in zip(printed, row):
+            if isinstance(value, str):
+                assert text == value, (printed, row)
+            else:
+                assert re.fullmatch(r"(?!-0\.00)-?\d+\.\d\d", text), (printed, row)
+                assert abs(float(text) - value) <= 0.0051, (printed, row)
+    seen["rows"] += len(rows)
+
+
+def check_ranking(listed):
+    """Checks that the strongest is first. Levels that differ only by rounding may go either way."""
+    for above, below in zip(listed, listed[1:]):
+        assert above.level >= below.level - 1e-9, (above, below)
+
+        # With a note, a product has a carrier's own level, so these ties are exact.
+        if above.level == below.level and above.note and below.note:
+            assert (above.order, above.hertz) <= (below.order, below.hertz), (above, below)
+            seen["tie"] += 1
+
+
+def run(site):
+    return subprocess.run([os.environ["PROGRAM"], "-"], check=True, capture_output=True, text=True,
+                          input=json.dumps(site)).stdout
+
+
+def check(site, rng):
+    report = run(site)
+    assert run(rewritten(site, rng)) == report, "the order of the file changed the report"
+
+    antennas = sorted(site["antennas"], key=lambda a: a["name"])
+    signals = sorted(((a, t) for a in antennas for t in a["transmitters"]),
+                     key=lambda signal: (signal[1]["frequency_hz"], signal[1]["name"]))
+    receivers = sorted(((a, r) for a in antennas for r in a["receivers"]),
+                       key=lambda receiver: receiver[1]["name"])
+    directions, coupling, *sections = (part.splitlines() for part in report.split("\n\n"))
+    check_section(directions, "Directions, in the frame of the first antenna",
+                  "From,To,Distance m,Azimuth,Elevation,Gain dBi,Note",
+                  list(direction_rows(antennas)))
+    check_section(coupling, "Coupling", "Transmitter,From,To,MHz,Free space dB,Loss dB,Note",
+                  list(coupling_rows(antennas, signals)))
+
+    assert len(sections) == len(receivers)
+    all_mixes = mixes(signals, site["max_order"])
+    for section, (antenna, r) in zip(sections, receivers):
+        expected = products(signals, all_mixes, antenna, r)
+        formulas = [row[3] for row in cells(section[2:])]
+        assert sorted(formulas) == sorted(expected), set(formulas) ^ set(expected)
+        listed = [expected[formula] for formula in formulas]
+        check_ranking(listed)
+        band = f"{megahertz(r['low_hz'])} to {megahertz(r['high_hz'])} MHz"
+        check_section(
+            section,
+            f"Receiver {r['name']} on {antenna['name']}, {band}, up to order {site['max_order']}",
+            "MHz,Order,Level dBm,Product,Note",
+            [[megahertz(p.hertz), str(p.order), p.level, formula] + p.note
+             for formula, p in zip(formulas, listed)])
+
+
+rng = random.Random(1)
+sites = [crowded_site(rng)] + [small_site(rng, 1 + number % 9) for number in range(360)]
+for site in sites:
+    try:
+        check(site, rng)
+    except Exception:
+        print("This site failed:", json.dumps(site))
+        raise
+
+cases = ["on the axis", "straight behind", "in a null", "on a null's edge", "null cap", "near field",
+         "no loss", "carrier", "saturated", "tie", "on a band's edge", "order 9"]
+assert all(seen[case] >= 10 for case in cases), f"the sites miss a case: {seen}"
+print(f"{seen['rows']} rows of {len(sites)} sites agree")
