@@ -24,3 +24,10 @@ sed 's/"max_order": 1000/"max_order": 1001/' site.json | "$PROGRAM" - > out 2> e
 test "$code" = 1
 test ! -s out
 echo 'mastmix: max_order: must be 1 to 1000' | diff - err
+
+if [ -w /dev/full ]; then
+  code=0
+  "$PROGRAM" site.json > /dev/full 2> err || code=$?
+  test "$code" = 3
+  grep -q '^mastmix: the output is incomplete: ' err
+fi
