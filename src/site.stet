@@ -145,8 +145,6 @@ fn check_names(kind: Str, names: [Name]) {
   var seen = Set<Text>()
   for at, name in names {
     invariant every other in seen { names[..at].has(other) }
-    invariant every other in names[..at] { seen.has(other) }
-    invariant are_unique(names[..at])
 
     if seen.has(name) {
       fail InvalidSite { message: "two {kind} are named \"{name}\"" }

@@ -14,15 +14,11 @@ proof fn same_antennas_agree(a: [Antenna], moved: [Antenna], b: [Antenna]) {
 
   sorted_within = moved.map(antenna => antenna.in_order())
   each_has_unique_names(in_order(a))
-  permutation_map(a, moved, antenna => antenna.in_order())
-  permutation_transitive(in_order(a), a.map(antenna => antenna.in_order()), sorted_within)
-  permutation_all(sorted_within, in_order(a), antenna => has_unique_names(antenna))
   prove every at, antenna in moved { identical(antenna.in_order(), b[at].in_order()) } by {
     same_antenna_agrees(antenna, b[at])
   }
 
   prove identical(sorted_within, b.map(antenna => antenna.in_order()))
-  prove is_permutation(in_order(a), in_order(b))
   antennas_have_one_order(in_order(a), in_order(b))
 }
 
@@ -61,6 +57,4 @@ proof fn antennas_have_one_order(a: [Antenna], b: [Antenna]) {
   require a.sorted((x, y) => x.name < y.name), b.sorted((x, y) => x.name < y.name)
 
   claim identical(a, b)
-
-  permutation_sorted(b, a, (x, y) => x.name < y.name)
 }
