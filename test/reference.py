@@ -40,6 +40,13 @@ def crowded_site(rng):
     return {"max_order": 4, "antennas": antennas}
 
 
+def wideband_site(rng):
+    """Returns a site with one very long list."""
+    site = dict(crowded_site(rng), max_order=3)
+    site["antennas"][0]["receivers"][0].update(low_hz=1, high_hz=3 * 10**12)
+    return site
+
+
 def small_site(rng, max_order):
     """Returns a site whose round numbers make ties, stacks and products on a band's edge."""
     def channel():
@@ -254,7 +261,8 @@ def check(site, rng):
 
 
 rng = random.Random(1)
-sites = [crowded_site(rng)] + [small_site(rng, 1 + number % 9) for number in range(360)]
+sites = [crowded_site(rng), wideband_site(rng)]
+sites += [small_site(rng, 1 + number % 9) for number in range(360)]
 for site in sites:
     try:
         check(site, rng)
