@@ -71,21 +71,42 @@ weakest carrier, and is marked `saturated` where that limit applies. Harmonics a
 a `carrier` that's itself in the passband, as order 1.
 
 The work grows steeply with the order. 300 transmitters and 100 receivers at order 3 take under a
-second, and 100 transmitters and 10 receivers at order 5 take about 6 seconds and 90 MB.
+second, and 100 transmitters and 10 receivers at order 5 take about 6 seconds and 100 MB.
 
 ## What's proved, and what's tested
+The proofs run from the decoded site to the estimate that the report prints. They cover every site,
+but don't rule out a crash or running out of memory.
+
 Proved:
-- Given the transmitters' frequencies, a receiver's list has every product in its passband up to
-  `max_order`, and no others.
+- A decoded site is accepted just when its names are unique and no two antennas are in one place.
+- Reordering an accepted site's antennas, transmitters or receivers changes nothing that the report
+  is made from.
+- The estimate has each transmitter and each receiver once, on its own antenna.
+- A receiver's list has every product of the site's transmitters that's in its passband, up to
+  `max_order`, and no others. No set of signals and coefficients is in it twice.
 - Each one's frequency is exact, and its order is the sum of its coefficients' absolute values.
-- No set of signals and coefficients is in a receiver's list twice.
-- A path that's found to be in a null has no more loss than that antenna's null depth. The cap
-  never adds loss, and no loss is negative.
-- No product's level is above that of a carrier in it, given the carriers' levels.
+- Each list is strongest first. Equal levels go by order, and then by frequency.
+- A path within 10° of an antenna's axis has no more loss than that antenna's null depth. No other
+  path is capped, the cap never adds loss, and no loss is negative.
+- A carrier reaches a receiver at its power, less the capped loss and the filter.
+- A product's level is the formula's, or its weakest carrier's if that's lower, and it's marked as
+  saturated just then. It's never above the power of a transmitter in it.
 
-Only tested: reading the file, gathering its transmitters and receivers, the rotations, deciding
-whether a path is in a null, the gains, losses and levels themselves, the printed text, and that the
-file's order doesn't change the report. One test compares the losses and products of a crowded mast
-with a separate model. None of it has been compared with measurements.
+The prover can't do trigonometry or logarithms. So the angle from the axis and the level's formula
+are each written out a second time in the claims, and the code is proved to match. That catches a
+slip in the code, but that those formulas are the right ones is only tested.
 
-Checked at run time: the file's ranges, and that a loss is a number.
+Only tested:
+- Decoding the JSON, and that the order of its fields doesn't matter.
+- The directions, gains and free-space losses, and so a path's loss before the cap.
+- That turning the whole mast changes no loss. Rounding can still decide a path that's exactly at
+  the edge of the room allowed for it, a billionth of a degree from the axis or the null's edge.
+- The printed report: that it shows all of the estimate, its Directions and Coupling tables, its
+  notes, and the order of its antennas, transmitters and receivers.
+
+[test/reference.py](test/reference.py) compares every cell of the report with a separate model, on
+362 sites at orders 1 to 9. None of it has been compared with measurements.
+
+Checked at run time: the file's ranges and the form of its names, that a loss is a number, and that
+each carrier's level and each factorial in the formula is in range. Given those checks, every
+product's level is proved to be a finite number.
