@@ -11,19 +11,35 @@ test "rounding noise doesn't show as a sign" {
   expect azimuth_figure(-179.999_999) == "180.00" and azimuth_figure(-179.99) == "-179.99"
 }
 
-test "a formula starts with the terms that it adds" {
-  names: List<Text> = ["A", "B", "C"]
-  carriers = names.map(name => Carrier {
+fn carriers_named(names: [Text]) -> List<Carrier> {
+  names.map(name => Carrier {
     transmitter: Transmitter { name, frequency_hz: 1, power_dbm: 0.0 },
     antenna: 0,
   })
+}
 
+test "a formula starts with the terms that it adds" {
+  carriers = carriers_named(["A", "B", "C"])
   terms: List<Term> = [
     Term { signal: 0, coefficient: -2 },
     Term { signal: 1, coefficient: 1 },
     Term { signal: 2, coefficient: 3 },
   ]
   expect formula(Product { terms, order: 6, frequency_hz: 2 }, carriers) == "B + 3*C - 2*A"
+}
+
+// The formula that has one of these coefficients for each name.
+fn formula_of(parts: [(Int, Text)]) -> Text {
+  var terms = List<Term>()
+  for signal, (coefficient, _) in parts { terms.push(Term { signal, coefficient }) }
+  order = terms.sum(term => term.coefficient.abs())
+  formula(Product { terms, order, frequency_hz: 1 }, carriers_named(parts.map(part => part.1)))
+}
+
+test "a name that reads like a formula is quoted" {
+  expect formula_of([(1, "Fire"), (-1, "Ops")]) == "Fire - Ops"
+  expect formula_of([(1, "Fire - Ops")]) == `"Fire - Ops"`
+  expect formula_of([(2, "VHF + UHF"), (-1, "2*X")]) == `2*"VHF + UHF" - "2*X"`
 }
 
 test "an empty section says so" {
