@@ -1,3 +1,4 @@
+import json
 import ./helpers { dipole_at }
 import ./site { Receiver, Transmitter }
 
@@ -40,6 +41,59 @@ test "a name that reads like a formula is quoted" {
   expect formula_of([(1, "Fire"), (-1, "Ops")]) == "Fire - Ops"
   expect formula_of([(1, "Fire - Ops")]) == `"Fire - Ops"`
   expect formula_of([(2, "VHF + UHF"), (-1, "2*X")]) == `2*"VHF + UHF" - "2*X"`
+}
+
+// Returns how many bytes the name at the start of `text` takes up, with any quotes.
+fn name_size(text: Str) -> Int {
+  for at in 1..text.size {
+    rest = text.bytes[at..]
+    if not text.starts_with(`"`) {
+      if rest.starts_with(" + ") or rest.starts_with(" - ") { return at }
+    } else if text.bytes[at - 1] == '"' and json.try_decode<Text>(text[..at]) is not none {
+      return at
+    }
+  }
+
+  text.size
+}
+
+// Reads a formula as its reader would, without knowing the site's names.
+fn read_formula(text: Str) -> List<(Int, Text)> {
+  var parts = List<(Int, Text)>(), rest = " + {text}"
+  while not rest.is_empty() {
+    var coefficient = if rest.starts_with(" - ") { -1 } else { 1 }
+    rest = rest[3..]
+    if rest.cut('*') is (digits, some(after)) and digits.to_int() is some(times) {
+      coefficient *= times
+      rest = after
+    }
+
+    size = name_size(rest)
+    name = rest[..size]
+    parts.push((coefficient, json.try_decode<Text>(name) else name))
+    rest = rest[size..]
+  }
+
+  parts
+}
+
+// Names are built from what a formula is made of.
+const pieces: List<Text> = ["a", "é", "2", " ", "+", "-", "*", " + ", " - ", "2*", `"`, `\`]
+
+type Piece = Int where 0 <= it < 12
+type Spelling = List<Piece> where it.size <= 5
+type Coefficient = Int where -12 <= it <= 12 and it != 0
+type Parts = List<(Coefficient, Spelling)> where 1 <= it.size <= 4
+
+test "whatever the names, a formula reads back as its own product" (drawn: Parts) {
+  var parts = List<(Int, Text)>()
+  for (coefficient, spelling) in drawn {
+    name = spelling.map(piece => pieces[piece]).join("")
+    parts.push((coefficient, if name.is_blank() { "a" } else { name.trim() }))
+  }
+
+  parts[0].0 = parts[0].0.abs()  // A product above 0 Hz has a term to add.
+  expect read_formula(formula_of(parts)).sorted() == parts.sorted()
 }
 
 test "an empty section says so" {
