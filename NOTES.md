@@ -32,8 +32,9 @@
 - A transmitter on a receiver's own antenna reaches it with no path loss. Give the duplexer's
   isolation as that receiver's `rejection_db`.
 - Two antennas in exactly the same place are refused, since there's no direction between them.
-- A name can't be empty, hold a control character, or start or end with a space of any kind. It's
-  printed as it is, so a transmitter's name with `+`, `-` or `*` can make a formula hard to read.
+- A name can't be empty, hold a control character, or start or end with a space of any kind.
+- In a formula, a name is quoted as in JSON if it has a `*`, two spaces in a row, or a word that
+  starts with neither a letter nor a digit, as in `2*"Fire - Ops" - VHF-1`.
 - A direction within a billionth of a degree of an antenna's axis is on the axis, and one that close
   to the null's edge is in the null.
 - Positions are within 100 km of zero, angles within 360 degrees, and dB figures within 1,000.

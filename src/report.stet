@@ -1,4 +1,5 @@
 // Lays out an estimate as plain text.
+import json
 import unicode
 import ./coupling { Coupling }
 import ./estimate { Carrier, Reception }
@@ -126,10 +127,21 @@ fn formula(product: Product, carriers: [Carrier]) -> Text {
     }
 
     if term.coefficient.abs() > 1 { text.add("{term.coefficient.abs()}*") }
-    text.add(carriers[term.signal].transmitter.name)
+    text.add(formula_name(carriers[term.signal].transmitter.name))
   }
 
   text
+}
+
+// Quotes a name that could be taken for part of a formula, such as "Fire - Ops" or "2*X".
+fn formula_name(name: Str) -> Text {
+  words = unicode.split_where(name, c => c.is_space())
+  if words.all(is_plain_word) { name } else { json.quote(name) }
+}
+
+fn is_plain_word(word: Str) -> Bool {
+  first = word.chars.first() else return false
+  (unicode.is_letter(first) or unicode.is_digit(first)) and not word.has('*')
 }
 
 fn section(

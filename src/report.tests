@@ -43,6 +43,13 @@ test "a name that reads like a formula is quoted" {
   expect formula_of([(2, "VHF + UHF"), (-1, "2*X")]) == `2*"VHF + UHF" - "2*X"`
 }
 
+test "a dash of any kind is quoted if it stands alone, and an ordinary name isn't quoted" {
+  odd = each("Fire – Ops", "Fire − Ops", "Fire\u{a0}-\u{a0}Ops")
+  expect formula_of([(1, odd)]) == "\"{odd}\""
+  ordinary = each("VHF-1", "Fire Dispatch 2", "154.430", "Zürich", "DAB+")
+  expect formula_of([(2, ordinary)]) == "2*{ordinary}"
+}
+
 // Returns how many bytes the name at the start of `text` takes up, with any quotes.
 fn name_size(text: Str) -> Int {
   for at in 1..text.size {
