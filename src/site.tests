@@ -85,3 +85,28 @@ test "a field can't be given twice, since its order would then matter" {
   expect refusal_with(`"max_order": 3`, `"max_order": 3, "max_order": 5`)
     == "max_order: appears twice"
 }
+
+// Why a site is refused if two of its things of one kind have these names.
+fn refusal_of_names(kind: Str, first: Str, second: Str) -> Text {
+  source = match kind {
+    "antennas" => sample.replace(`"top"`, "FIRST").replace(`"low"`, "SECOND")
+    "transmitters" =>
+      sample.replace(`"T"`, `FIRST, "frequency_hz": 150, "power_dbm": 40}, {"name": SECOND`)
+    else => sample.replace(`"R"`, `FIRST, "low_hz": 100, "high_hz": 200}, {"name": SECOND`)
+  }
+
+  refusal(source.replace("FIRST", json.quote(first)).replace("SECOND", json.quote(second)))
+}
+
+test "a name can't be used twice by typing it another way" {
+  (first, second) =
+    each(("police", "police\u{200b}"), ("Z\u{fc}rich", "Zu\u{308}rich"), ("Fire 1", "Fire\u{a0}1"))
+
+  expect refusal_of_names("transmitters", first, second)
+    == "two transmitters are named \"{max(first, second)}\""
+}
+
+test "an invisible character can't stand for a name, or hide a space at its end" {
+  expect refusal_with(`"T"`, each(`"\u200b"`, `"T \u200b"`, `"\ufeff T"`))
+    == "antennas[1].transmitters[0].name: must be printable text, with no space at either end"
+}
