@@ -33,6 +33,9 @@
   isolation as that receiver's `rejection_db`.
 - Two antennas in exactly the same place are refused, since there's no direction between them.
 - A name can't be empty, hold a control character, or start or end with a space of any kind.
+  Invisible characters don't count, so they can't fill a name or hide such a space.
+- Two names are the same if they differ only in invisible characters, in the kind of space, or in
+  how an accent was typed. Case counts, and so does the alphabet: Latin A isn't Cyrillic А.
 - In a formula, a name is quoted as in JSON if it has a `*`, two spaces in a row, or a word that
   starts with neither a letter nor a digit, as in `2*"Fire - Ops" - VHF-1`.
 - A direction within a billionth of a degree of an antenna's axis is on the axis, and one that close

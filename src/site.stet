@@ -15,9 +15,21 @@ pub type LossDb = F64 where 0.0 <= it <= 1000.0
 pub type Name = Text where is_name(it), "must be printable text, with no space at either end"
 
 fn is_name(text: Str) -> Bool {
-  not text.is_empty()
-    and text == unicode.trim(text)
-    and not text.chars.any(c => c.is_unsafe_to_print())
+  shown = appearance(text)
+  not shown.is_empty() and shown == shown.trim() and not text.chars.any(c => c.is_unsafe_to_print())
+}
+
+// What a reader sees of a name. Pasted text may hold invisible characters, other kinds of space, or
+// accents that are typed apart from their letters, and none of that tells two names apart.
+fn appearance(name: Str) -> Text {
+  var shown = ""
+  for c in name.chars {
+    if not unicode.is_default_ignorable(c) {
+      shown.push_char(if c.is_space() { ' ' } else { c })
+    }
+  }
+
+  unicode.nfd(shown)
 }
 
 pub data Transmitter { name: Name, frequency_hz: Hertz, power_dbm: Dbm }
@@ -84,7 +96,7 @@ fn checked(written: Site) -> Site {
   Site { ..written, antennas }
 }
 
-// No name is used twice, and no two antennas are in one place.
+// No two names of one kind look the same, and no two antennas are in one place.
 pub spec fn is_valid(antennas: [Antenna]) -> Bool {
   are_unique(antennas.map(antenna => antenna.name))
     and are_unique(antennas.flat_map(antenna => antenna.transmitters.map(each => each.name)))
@@ -92,7 +104,7 @@ pub spec fn is_valid(antennas: [Antenna]) -> Bool {
     and are_apart(antennas)
 }
 
-spec fn are_unique(names: [Name]) -> Bool { names.all_distinct(name => name) }
+spec fn are_unique(names: [Name]) -> Bool { names.all_distinct(name => appearance(name)) }
 
 spec fn are_apart(antennas: [Antenna]) -> Bool {
   antennas.all_distinct(antenna => (antenna.east_m, antenna.north_m, antenna.height_m))
@@ -144,13 +156,14 @@ fn check_names(kind: Str, names: [Name]) {
 
   var seen = Set<Text>()
   for at, name in names {
-    invariant every other in seen { names[..at].has(other) }
+    invariant every other in seen { names[..at].any(earlier => appearance(earlier) == other) }
 
-    if seen.has(name) {
+    shown = appearance(name)
+    if seen.has(shown) {
       fail InvalidSite { message: "two {kind} are named \"{name}\"" }
     }
 
-    seen.add(name)
+    seen.add(shown)
   }
 }
 
