@@ -65,7 +65,9 @@ pub data InvalidSite { message: Text }
 // Reads and checks a site.
 pub fn parse(source: [u8]) -> Site {
   claim if json.decode_strict<Site>(source, accepts_non_finite: false) returns decoded {
-    if checked(decoded) returns site { succeeds and identical(result, site) }
+    if checked(decoded) returns site { succeeds and identical(result, site) } else { fails }
+  } else {
+    fails
   }
 
   claim if succeeds { is_valid(result.antennas) }
