@@ -15,7 +15,8 @@ each transmitter to every other antenna, and then each receiver's products, stro
     154.000000      3    -104.99  pager + roads - police
 
 It exits with 0 whether or not any product lands, 1 for a mistake in the site, 2 for a wrong command
-line or a file that can't be read, and 3 if output was lost.
+line or a file that can't be read, and 3 if output was lost. A closed pipe, as with `| head`, ends it
+quietly with 141.
 
 ## The site file
 It's JSON, like [examples/hilltop.json](examples/hilltop.json), with `max_order` (1 to 1,000) and a
@@ -36,7 +37,7 @@ list of `antennas`. A field with no default is required, and an unknown one is r
 | Transmitter | Meaning | Default |
 |-|-|-|
 | `name` | Unique among all transmitters | |
-| `frequency_hz` | Whole hertz, up to 3 THz | |
+| `frequency_hz` | Whole hertz, up to 3 THz, with no point or exponent | |
 | `power_dbm` | Power into the antenna | |
 
 | Receiver | Meaning | Default |
@@ -71,7 +72,9 @@ weakest carrier, and is marked `saturated` where that limit applies. Harmonics a
 a `carrier` that's itself in the passband, as order 1.
 
 The work grows steeply with the order. 300 transmitters and 100 receivers at order 3 take under a
-second, and 100 transmitters and 10 receivers at order 5 take about 6 seconds and 100 MB.
+second, and 100 transmitters and 10 receivers at order 5 take about 6 seconds and 100 MB. But 30
+transmitters at order 9 take about 100 seconds for each receiver, even if nothing lands in it. The
+whole report is held in memory, at about 500 MB for a million products.
 
 ## What's proved, and what's tested
 The proofs run from the decoded site to the estimate that the report prints. They cover every site,
@@ -98,11 +101,13 @@ slip in the code, but that those formulas are the right ones is only tested.
 
 Only tested:
 - Decoding the JSON, and that the order of its fields doesn't matter.
+- Which ways of typing a name look the same, and so count as one name.
 - The directions, gains and free-space losses, and so a path's loss before the cap.
 - That turning the whole mast changes no loss. Rounding can still decide a path that's exactly at
   the edge of the room allowed for it, a billionth of a degree from the axis or the null's edge.
 - The printed report: that it shows all of the estimate, its Directions and Coupling tables, its
-  notes, and the order of its antennas, transmitters and receivers.
+  notes, the order of its antennas, transmitters and receivers, and that each formula can be read in
+  just one way.
 
 [test/reference.py](test/reference.py) compares every cell of the report with a separate model, on
 362 sites at orders 1 to 9. None of it has been compared with measurements.
