@@ -44,7 +44,8 @@
 - A name can't be empty, hold a control character, or start or end with a space of any kind.
   Invisible characters don't count, so they can't fill a name or hide such a space.
 - Two names are the same if they differ only in invisible characters, in the kind of space, or in
-  how an accent was typed. Case counts, and so does the alphabet: Latin A isn't Cyrillic А.
+  how an accent was typed. Case counts. Other look-alikes, such as a Cyrillic А for a Latin A or a
+  blank Braille cell, aren't caught.
 - In a formula, a name is quoted as in JSON if it has a `*`, two spaces in a row, or a word that
   starts with neither a letter nor a digit, as in `2*"Fire - Ops" - VHF-1`.
 - A direction within a billionth of a degree of an antenna's axis is on the axis, and one that close
