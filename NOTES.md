@@ -1,26 +1,10 @@
 # Notes
 
 ## Open questions about the spec
-1. **Does the null depth cap a path's whole loss, or only the pattern's share of it?** The spec says
-   twice that the *path* is capped, so the whole loss is, distance included. Two stacked dipoles
-   with 30 dB nulls get at most 30 dB, however far apart they are. A data sheet's "null depth" is
-   the pattern's share alone, which would give them over 80 dB. The reading taken here can only
-   overstate interference, but it makes the loss jump at the edge of the null. For dipoles 10 m
-   apart with 40 dB nulls, going from 9.99 to 10.01 degrees off the axis takes a third-order product
-   down by 80 dB. The report shows the loss before the cap too.
-2. **How wide is the axial null?** The spec doesn't say. It's the cone within 10 degrees of either
-   end of the antenna's axis, edge included.
-3. **Where do the signals mix?** The spec gives no mixer data. They mix in each receiver's front
-   end, whose intercept point and filter are optional inputs. Products that are made in a
-   transmitter or in corroded metal have the same frequencies, but their levels aren't modeled.
-4. **Does a duplexer need a figure of its own?** A receiver has one `rejection_db`, for every carrier
+1. **Does a duplexer need a figure of its own?** A receiver has one `rejection_db`, for every carrier
    outside its passband. If that's set to the 80 dB of a duplexer that only notches out its own
    transmitter, other antennas' carriers lose 80 dB too, and their third-order products read 240 dB
    too low. The alternative is a field that applies just to transmitters on the receiver's antenna.
-5. **Should a very large job be refused, or cut short?** The spec sets no limit, so every product is
-   listed however weak it is, and any order up to 1,000 is tried without a warning. A crowded site
-   at a high order can run for hours or use up memory. The alternatives are a limit on the work, or
-   a level below which products are left out, which would change rule 1.
 
 ## Rules that must always hold
 1. Every product that lands in a receiver's passband, up to my highest order, is listed, and
@@ -36,10 +20,17 @@
 7. Each antenna sees the others in its own frame, so turning the whole mast changes no loss.
 
 ## Other rules
+- The null depth caps a path's whole loss, distance included. The jump at the null's edge is
+  accepted, since the cap can only overstate interference.
+- The null is the cone within 10 degrees of either end of the antenna's axis, edge included.
+- The levels are those of mixing in the receiver's front end. Products that are made in a
+  transmitter or in corroded metal have the same frequencies, but their levels aren't modeled.
+- There's no limit on the work, and no level below which a product is left out. README.md has to say
+  what a large site costs.
 - A product that lands in several passbands is listed under each of those receivers.
 - Two transmitters on one frequency are two signals.
 - A transmitter on a receiver's own antenna reaches it with no path loss, so only `rejection_db` is
-  between them. That applies to other antennas' carriers too (question 4).
+  between them. That applies to other antennas' carriers too (question 1).
 - Two antennas in exactly the same place are refused, since there's no direction between them.
 - A name can't be empty, hold a control character, or start or end with a space of any kind.
   Invisible characters don't count, so they can't fill a name or hide such a space.

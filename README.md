@@ -65,6 +65,11 @@ either antenna's axis, **its whole loss is capped at that antenna's null depth**
 says `null cap`. Polarization, feeders and the mast's own metal are ignored. A path under one
 wavelength is marked `near field`, and its figure is rough.
 
+**The loss jumps at the null's edge:** a path just outside the null can read tens of dB better than
+one just inside it. For dipoles 10 m apart with 40 dB nulls, going from 9.99° to 10.01° off the axis
+takes a third-order product down by about 80 dB. The cap can only overstate interference, and the
+report shows the loss before it too.
+
 **Products** are made in the receiver's front end. One of order *n* with coefficients *c* has the
 level Σ|*c*|·*P* − (*n* − 1)·intercept, where *P* is a carrier's level after its path and the filter.
 That's adjusted for the product's form, so A + B − C is 6 dB above 2A − B. It's never above its
