@@ -8,6 +8,8 @@ import ./site { Antenna, Degrees, LossDb, Receiver, Site, Transmitter }
 
 const example: Str = embed "../examples/hilltop.json"
 const example_report: Str = embed "../examples/hilltop.txt"
+const repeater: Str = embed "../examples/repeater.json"
+const repeater_report: Str = embed "../examples/repeater.txt"
 
 fn with_tool(scene: fn()) {
   scenarios.run(main, autostart: false, files: [("site.json", example)], scene)
@@ -36,6 +38,24 @@ test "a reader that goes away ends the tool with 141" with scenarios {
     process = start_command("site.json")
     process.close_output()
     expect process.wait_for_exit(1m) == 141
+  })
+}
+
+test "a duplexer takes down its own transmitter, and no other antenna's" with scenarios {
+  with_tool(() => {
+    expect run_command("-", input: repeater) == CommandResult { stdout: repeater_report }
+  })
+}
+
+test "a duplexer is in addition to the receiver's filter" with scenarios {
+  source = repeater.replace(`"duplexer_db": 80`, `"duplexer_db": 62.5, "rejection_db": 20`)
+  stdout = repeater_report
+    .replace(" -0.97", "-60.97")
+    .replace(" -1.05", "-61.05")
+    .replace("-40.97", "-83.47")
+
+  with_tool(() => {
+    expect run_command("-", input: source) == CommandResult { stdout }
   })
 }
 
