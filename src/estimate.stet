@@ -220,7 +220,8 @@ spec fn may_precede(a: Prediction, b: Prediction) -> Bool {
   a.product.frequency_hz <= b.product.frequency_hz
 }
 
-// Whether `dbm` is the carrier's power, less its path's capped loss and what the filter takes off.
+// Whether `dbm` is the carrier's power, less what the filter takes off, and less the duplexer's
+// figure on the receiver's own antenna or the path's capped loss from any other.
 pub spec fn arrives_at(
   dbm: F64,
   antennas: [Antenna],
@@ -232,7 +233,11 @@ pub spec fn arrives_at(
   (sent, receiver) = (carrier.transmitter, listener.receiver)
   is_outside = sent.frequency_hz < receiver.low_hz or sent.frequency_hz > receiver.high_hz
   filter_db = if is_outside { receiver.rejection_db } else { 0.0 }
-  if carrier.antenna == listener.antenna { return dbm == sent.power_dbm - filter_db }
+  if carrier.antenna == listener.antenna {
+    if not is_outside { return dbm == sent.power_dbm }
+    return dbm == sent.power_dbm - filter_db - receiver.duplexer_db
+  }
+
   dbm == sent.power_dbm - coupling.between(from, to, sent.frequency_hz).loss_db - filter_db
 }
 

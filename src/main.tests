@@ -2,6 +2,7 @@
 import json
 import random
 import server/scenarios { CommandResult, run_command, start_command }
+import ./estimate
 import ./helpers { dipole_at }
 import ./pattern { Pattern }
 import ./site { Antenna, Degrees, LossDb, Receiver, Site, Transmitter }
@@ -66,7 +67,15 @@ type Small = Int where 0 <= it <= 2
 type Prefix = a | b | upper_a
 
 data Mount { prefix: Prefix, east: Small, tilt: Degrees, pattern: Pattern, depth: LossDb }
-data Radio { prefix: Prefix, mount: Small, channel: Channel, power: Small, rejection: Small }
+
+data Radio {
+  prefix: Prefix,
+  mount: Small,
+  channel: Channel,
+  power: Small,
+  rejection: Small,
+  duplexer: Small,
+}
 
 type Mounts = List<Mount> where 1 <= it.size <= 4
 type Radios = List<Radio> where it.size <= 6
@@ -101,6 +110,7 @@ fn site_of(mounts: Mounts, radios: Radios, max_order: Order) -> Site {
       low_hz: hertz - 10_000_000,
       high_hz: hertz,
       rejection_db: F64(20 * radio.rejection),
+      duplexer_db: F64(20 * radio.duplexer),
     })
   }
 
@@ -124,4 +134,46 @@ test "the order of the file doesn't change the report" (
   }
 
   expect report_from_file(shuffled) == report_from_file(mast)
+}
+
+test "a duplexer weakens just its own antenna's carriers that are outside the passband" (
+  mounts: Mounts,
+  radios: Radios,
+  max_order: Order,
+  figure: LossDb,
+) {
+  mast = site_of(mounts, radios, max_order)
+  if radios.is_empty() { return }
+
+  var changed = copy mast
+  receiver = mast.antennas[0].receivers[0]
+  changed.antennas[0].receivers[0].duplexer_db = figure
+  rise = figure - receiver.duplexer_db
+  (before, after) = (estimate.of(mast), estimate.of(changed))
+  is_behind = before.carriers.map(
+    carrier => carrier.antenna == 0
+      and not (receiver.low_hz <= carrier.transmitter.frequency_hz <= receiver.high_hz)
+  )
+
+  for at, was in before.receptions {
+    now = after.receptions[at]
+    if was.listener.receiver.name != receiver.name {
+      expect now == was
+      continue
+    }
+
+    for signal, dbm in was.carriers_dbm {
+      drop = if is_behind[signal] { rise } else { 0.0 }
+      expect (dbm - drop - now.carriers_dbm[signal]).abs() <= 1e-9
+    }
+
+    expect now.predictions.size == was.predictions.size
+    for listed in was.predictions {
+      again = now.predictions.first_where(other => other.product == listed.product)
+        else panic("the product is no longer listed")
+      if rise >= 0.0 { expect again.level.dbm <= listed.level.dbm }
+      if rise <= 0.0 { expect again.level.dbm >= listed.level.dbm }
+      if not listed.product.terms.any(term => is_behind[term.signal]) { expect again == listed }
+    }
+  }
 }

@@ -40,6 +40,7 @@ pub data Receiver {
   high_hz: Hertz,
   intercept_dbm: Dbm = 20.0,
   rejection_db: LossDb = 0.0,  // What its filter takes off a carrier outside the passband.
+  duplexer_db: LossDb = 0.0,   // What such a carrier also loses if it's from the same antenna.
 } where low_hz <= high_hz, "low_hz is above high_hz"
 
 pub data Antenna {

@@ -13,7 +13,8 @@ import subprocess
 PATTERNS = {"dipole": (2.15, None, 360, 0), "collinear": (8.15, 16, 360, 0),
             "yagi": (12, 45, 55, 20), "panel": (16, 10, 65, 25)}
 DEFAULTS = {"east_m": 0, "north_m": 0, "azimuth_deg": 0, "downtilt_deg": 0, "roll_deg": 0,
-            "transmitters": [], "receivers": [], "intercept_dbm": 20, "rejection_db": 0}
+            "transmitters": [], "receivers": [], "intercept_dbm": 20, "rejection_db": 0,
+            "duplexer_db": 0}
 LIGHT = 299792458
 
 Product = collections.namedtuple("Product", "hertz order level note")
@@ -36,7 +37,8 @@ def crowded_site(rng):
             "transmitters": [{"name": f"t{i}{j}", "frequency_hz": channel(),
                               "power_dbm": rng.uniform(30, 50)} for j in "xy"],
             "receivers": [{"name": f"r{i}", "low_hz": low, "high_hz": low + 12500,
-                           "intercept_dbm": rng.uniform(0, 30), "rejection_db": 30}]})
+                           "intercept_dbm": rng.uniform(0, 30), "rejection_db": 30,
+                           "duplexer_db": 75 * (i % 2)}]})
     return {"max_order": 4, "antennas": antennas}
 
 
@@ -75,7 +77,8 @@ def small_site(rng, max_order):
         rng.choice(antennas)["receivers"].append({
             "name": name("r"), "low_hz": edges[0], "high_hz": edges[1],
             "intercept_dbm": rng.choice([20, rng.uniform(-30, 40)]),
-            "rejection_db": rng.choice([0, 25])})
+            "rejection_db": rng.choice([0, 25]),
+            "duplexer_db": rng.choice([0, 0, 80, 1000, rng.uniform(0, 100)])})
     return {"max_order": max_order, "antennas": antennas}
 
 
@@ -126,8 +129,13 @@ def path(a, b, hertz):
 def arriving(source, transmitter, antenna, r):
     hertz = transmitter["frequency_hz"]
     loss = 0 if source is antenna else path(source, antenna, hertz)[2]
-    rejection = 0 if r["low_hz"] <= hertz <= r["high_hz"] else r["rejection_db"]
-    return transmitter["power_dbm"] - loss - rejection
+    is_inside = r["low_hz"] <= hertz <= r["high_hz"]
+    rejection = 0 if is_inside else r["rejection_db"]
+    duplexer = r["duplexer_db"] if source is antenna and not is_inside else 0
+    if r["duplexer_db"]:
+        seen.update({"behind a duplexer": duplexer > 0, "around a duplexer": source is not antenna,
+                     "through a duplexer": source is antenna and is_inside})
+    return transmitter["power_dbm"] - loss - rejection - duplexer
 
 
 def megahertz(hertz):
@@ -271,6 +279,7 @@ for site in sites:
         raise
 
 cases = ["on the axis", "straight behind", "in a null", "on a null's edge", "null cap", "near field",
-         "no loss", "carrier", "saturated", "tie", "on a band's edge", "order 9"]
+         "no loss", "carrier", "saturated", "tie", "on a band's edge", "order 9",
+         "behind a duplexer", "around a duplexer", "through a duplexer"]
 assert all(seen[case] >= 10 for case in cases), f"the sites miss a case: {seen}"
 print(f"{seen['rows']} rows of {len(sites)} sites agree")
