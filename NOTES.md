@@ -1,11 +1,5 @@
 # Notes
 
-## Open questions about the spec
-1. **Does a duplexer need a figure of its own?** A receiver has one `rejection_db`, for every carrier
-   outside its passband. If that's set to the 80 dB of a duplexer that only notches out its own
-   transmitter, other antennas' carriers lose 80 dB too, and their third-order products read 240 dB
-   too low. The alternative is a field that applies just to transmitters on the receiver's antenna.
-
 ## Rules that must always hold
 1. Every product that lands in a receiver's passband, up to my highest order, is listed, and
    nothing else is.
@@ -18,6 +12,10 @@
 6. Nothing gains power: no path has a negative loss, and no product is stronger than a carrier
    that makes it.
 7. Each antenna sees the others in its own frame, so turning the whole mast changes no loss.
+8. A duplexer's figure never changes which products are listed, or the level of a product that's
+   made only of carriers from other antennas.
+9. Raising a duplexer's figure never makes a product stronger.
+10. A site with no `duplexer_db` gets the report that it got before there was such a field.
 
 ## Other rules
 - The null depth caps a path's whole loss, distance included. The jump at the null's edge is
@@ -29,8 +27,8 @@
   what a large site costs.
 - A product that lands in several passbands is listed under each of those receivers.
 - Two transmitters on one frequency are two signals.
-- A transmitter on a receiver's own antenna reaches it with no path loss, so only `rejection_db` is
-  between them. That applies to other antennas' carriers too (question 1).
+- A duplexer has its own figure, `duplexer_db`. A transmitter on a receiver's own antenna reaches it
+  with no path loss, so only that and `rejection_db` are between them.
 - Two antennas in exactly the same place are refused, since there's no direction between them.
 - A name can't be empty, hold a control character, or start or end with a space of any kind.
   Invisible characters don't count, so they can't fill a name or hide such a space.

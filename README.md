@@ -45,7 +45,23 @@ list of `antennas`. A field with no default is required, and an unknown one is r
 | `name` | Unique among all receivers | |
 | `low_hz`, `high_hz` | The passband, including both edges | |
 | `intercept_dbm` | The front end's input intercept point, used for every order | 20 |
-| `rejection_db` | What its filter takes off each carrier outside the passband | 0 |
+| `rejection_db` | What its filter takes off each carrier outside the passband, from any antenna | 0 |
+| `duplexer_db` | What such a carrier also loses if it's sent from this antenna, 0 to 1,000 | 0 |
+
+**Which figure goes where.** Enter each as a positive number.
+- `duplexer_db` is the duplexer's *TX-to-RX isolation* at the transmit frequency, which a data sheet
+  may call *receiver isolation* or *notch depth*. It isn't the insertion loss, or the transmitter
+  noise suppression at the receive frequency. It's taken off every carrier outside the passband
+  from the receiver's own antenna, so if there are several, enter the least of their isolations.
+- `rejection_db` is the *out-of-band rejection*, or *stopband attenuation*, of the receiver's
+  preselector or bandpass filter, at the other carriers' frequencies. Enter the least of them. Don't
+  put a notch duplexer's isolation here, since it would hide other antennas' products.
+- The two add up, so count nothing twice. If a bandpass duplexer isolates by 90 dB and takes 30 dB
+  off other antennas' carriers, add 30 to `rejection_db` and enter 60 as `duplexer_db`.
+
+Each receiver has its own figures, even on a shared antenna. On an antenna with no transmitter,
+`duplexer_db` changes nothing. [examples/repeater.json](examples/repeater.json) has a repeater behind
+a notch duplexer.
 
 ## The model
 **Patterns.** An antenna's axis runs along its elements, and is vertical until it's tilted or rolled.
@@ -71,10 +87,10 @@ takes a third-order product down by about 80 dB. The cap can only overstate inte
 report shows the loss before it too.
 
 **Products** are made in the receiver's front end. One of order *n* with coefficients *c* has the
-level Σ|*c*|·*P* − (*n* − 1)·intercept, where *P* is a carrier's level after its path and the filter.
-That's adjusted for the product's form, so A + B − C is 6 dB above 2A − B. It's never above its
-weakest carrier, and is marked `saturated` where that limit applies. Harmonics are listed, and so is
-a `carrier` that's itself in the passband, as order 1.
+level Σ|*c*|·*P* − (*n* − 1)·intercept, where *P* is a carrier's level after its path or the
+duplexer, and the filter. That's adjusted for the product's form, so A + B − C is 6 dB above 2A − B.
+It's never above its weakest carrier, and is marked `saturated` where that limit applies. Harmonics
+are listed, and so is a `carrier` that's itself in the passband, as order 1.
 
 The work grows steeply with the order. 300 transmitters and 100 receivers at order 3 take under a
 second, and 100 transmitters and 10 receivers at order 5 take about 6 seconds and 100 MB. But 30
@@ -96,7 +112,9 @@ Proved:
 - Each list is strongest first. Equal levels go by order, and then by frequency.
 - A path within 10° of an antenna's axis has no more loss than that antenna's null depth. No other
   path is capped, the cap never adds loss, and no loss is negative.
-- A carrier reaches a receiver at its power, less the capped loss and the filter.
+- A carrier from another antenna reaches a receiver at its power, less the capped loss and the
+  filter. One from its own antenna loses the filter and the duplexer. Neither of those takes anything
+  off a carrier in the passband.
 - A product's level is the formula's, or its weakest carrier's if that's lower, and it's marked as
   saturated just then. It's never above the power of a transmitter in it.
 

@@ -85,8 +85,8 @@ fn receive(mast: Site, carriers: [Carrier], listener: Listener) -> Reception {
   Reception { listener, carriers_dbm, predictions }
 }
 
-// The carrier's level at the receiver's mixer. If they share an antenna, only the receiver's filter
-// is between them.
+// The carrier's level at the receiver's mixer. If they share an antenna, there's no path between
+// them, only the receiver's duplexer and filter.
 fn input_dbm(antennas: [Antenna], carrier: Carrier, listener: Listener) -> mixer.CarrierDbm {
   claim arrives_at(result, antennas, carrier, listener)
   claim result <= carrier.transmitter.power_dbm
@@ -94,19 +94,15 @@ fn input_dbm(antennas: [Antenna], carrier: Carrier, listener: Listener) -> mixer
 
   (frequency, receiver) = (carrier.transmitter.frequency_hz, listener.receiver)
   (from, to) = (antennas[carrier.antenna], antennas[listener.antenna])
-  path_db = if carrier.antenna == listener.antenna {
-    0.0
-  } else {
-    coupling.between(from, to, frequency).loss_db
-  }
-
-  filter_db = if receiver.low_hz <= frequency <= receiver.high_hz {
-    0.0
-  } else {
-    receiver.rejection_db
-  }
-
+  is_in_passband = receiver.low_hz <= frequency <= receiver.high_hz
+  filter_db = if is_in_passband { 0.0 } else { receiver.rejection_db }
   power_dbm = carrier.transmitter.power_dbm
+  if carrier.antenna == listener.antenna {
+    duplexer_db = if is_in_passband { 0.0 } else { receiver.duplexer_db }
+    return power_dbm - filter_db - duplexer_db
+  }
+
+  path_db = coupling.between(from, to, frequency).loss_db
   proof less_loss_leaves_more(
     power_dbm, path_db, from.null_depth_db, filter_db, receiver.rejection_db,
   )
@@ -251,7 +247,7 @@ pub spec fn gains_no_power(reception: Reception, carriers: [Carrier]) -> Bool {
 }
 
 // Whether a carrier that arrives at `dbm` has lost no more than its filter and the depth of any
-// null on its path.
+// null on its path. One from the receiver's own antenna has no path.
 pub spec fn is_within_null_depths(
   dbm: F64,
   antennas: [Antenna],
@@ -260,6 +256,7 @@ pub spec fn is_within_null_depths(
 ) -> Bool {
   from = antennas.get(carrier.antenna) else return false
   to = antennas.get(listener.antenna) else return false
+  if carrier.antenna == listener.antenna { return true }
   (power_dbm, rejection_db) = (carrier.transmitter.power_dbm, listener.receiver.rejection_db)
   (not coupling.crosses_null(from, to) or dbm >= power_dbm - from.null_depth_db - rejection_db)
     and (not coupling.crosses_null(to, from) or dbm >= power_dbm - to.null_depth_db - rejection_db)

@@ -41,6 +41,53 @@ test "a transmitter on the receiver's own antenna has no path loss" {
   expect heard(mast) == [(149_000_000, -23.0)]
 }
 
+// A at 155 MHz and B at 156 MHz share an antenna with the receivers.
+fn sharing(a_dbm: Dbm, b_dbm: Dbm, receivers: List<Receiver>) -> Site {
+  a = Transmitter { name: "A", frequency_hz: 155_000_000, power_dbm: a_dbm }
+  b = Transmitter { name: "B", frequency_hz: 156_000_000, power_dbm: b_dbm }
+  Site {
+    max_order: 3,
+    antennas: [Antenna { ..dipole_at(0.0, 0.0, 30.0), transmitters: [a, b], receivers }],
+  }
+}
+
+test "a duplexer belongs to its own receiver, even if another shares the antenna" {
+  bare = Receiver { name: "bare", low_hz: 153_993_750, high_hz: 154_006_250, rejection_db: 10.0 }
+  mast = sharing(47.0, 44.0, [
+    Receiver { ..bare, name: "behind", duplexer_db: 80.0 },
+    bare,
+    Receiver { ..bare, name: "zero", duplexer_db: 0.0 },
+    Receiver { ..bare, name: "deepest", duplexer_db: 1000.0, rejection_db: 1000.0 },
+  ])
+
+  levels = of(mast).receptions.flat_map(
+    reception => reception.predictions.map(
+      listed => (reception.listener.receiver.name, listed.level.dbm, listed.level.is_saturated)
+    )
+  )
+
+  expect levels == [
+    ("bare", 34.0, true),
+    ("behind", -172.0, false),
+    ("deepest", -5902.0, false),
+    ("zero", 34.0, true),
+  ]
+}
+
+test "a duplexer takes nothing off a carrier on the passband's edge" {
+  edge = Receiver { name: "R", low_hz: 154_000_000, high_hz: 155_000_000, duplexer_db: 70.0 }
+  expect heard(sharing(10.0, 0.0, [edge])) == [(155_000_000, 10.0), (154_000_000, -90.0)]
+  expect heard(sharing(10.0, 0.0, [Receiver { ..edge, high_hz: 154_999_999 }]))
+    == [(154_000_000, -230.0)]
+  expect heard(sharing(10.0, 0.0, [Receiver { ..edge, low_hz: 155_000_000 }]))
+    == [(155_000_000, 10.0)]
+}
+
+test "a duplexer changes nothing on an antenna that has no transmitter" {
+  receiver = Receiver { ..listening(149_000_000, 149_000_000), duplexer_db: 90.0 }
+  expect heard(stacked(receiver)) == [(149_000_000, -113.0)]
+}
+
 test "each carrier's path is worked out at its own frequency" {
   var mast = stacked(listening(150_000_000, 600_000_000))
   mast.max_order = 1
@@ -67,6 +114,16 @@ test "the faintest carriers that a site can have still make a product" {
   }
 
   expect heard(mast) == [(1_000_000, 2.0 * -3000.0 - 10.0)]
+}
+
+test "the faintest carriers behind the deepest duplexer still make a product" {
+  receiver = Receiver {
+    ..listening(1_000_000, 1_000_000),
+    rejection_db: 1000.0,
+    duplexer_db: 1000.0,
+  }
+
+  expect heard(sharing(-1000.0, -1000.0, [receiver])) == [(1_000_000, 2.0 * -3000.0 - 10.0)]
 }
 
 test "products of the same level go by order, and then by frequency" {

@@ -2,7 +2,7 @@
 import ./products { Product, Term }
 import ./site { Dbm }
 
-// A transmitter's power, less the loss of a path and of a filter.
+// A transmitter's power, less the loss of a path or a duplexer, and of a filter.
 pub type CarrierDbm = F64 where -5000.0 <= it <= 1000.0
 
 // The factorials of 0 to 1,000 are in this range, which keeps out a NaN.

@@ -16,6 +16,10 @@ fn refusal(source: Str) -> Text {
 
 fn refusal_with(before: Str, after: Str) -> Text { refusal(sample.replace(before, after)) }
 
+fn refusal_with_duplexer(value: Str) -> Text {
+  refusal_with("200", "200, \"duplexer_db\": {value}")
+}
+
 test "a site is read with its defaults, and its antennas are sorted" {
   site = parse(sample)
   expect site.max_order == 3
@@ -52,6 +56,15 @@ test "a bad value is refused, with its place" {
   expect refusal_with("200", "99") == "antennas[0].receivers[0]: low_hz is above high_hz"
   expect refusal_with("panel", "dish")
     == "antennas[1].pattern: must be dipole, collinear, yagi or panel"
+}
+
+test "a duplexer's figure is a number from 0 to 1,000" {
+  place = "antennas[0].receivers[0].duplexer_db"
+  expect refusal_with_duplexer(each("0", "62.5", "1000")) == "accepted"
+  expect refusal_with_duplexer(each("-80", "-0.01", "1000.01")) == "{place}: must be 0.0 to 1000.0"
+  expect refusal_with_duplexer(each(`"80"`, "true", "[80]")) == "{place}: must be a number"
+  expect refusal_with_duplexer(`"NaN"`) == "{place}: must be a finite number"
+  expect refusal_with_duplexer("null") == "{place}: is null"
 }
 
 test "a misspelled or missing field is refused, and so is broken JSON" {
