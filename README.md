@@ -117,6 +117,9 @@ Proved:
   off a carrier in the passband.
 - A product's level is the formula's, or its weakest carrier's if that's lower, and it's marked as
   saturated just then. It's never above the power of a transmitter in it.
+- Raising a receiver's `duplexer_db` lists the same products, makes none stronger, and leaves the
+  level of any that's made only of other antennas' carriers. That takes the transmitters to be
+  numbered as before, which is only tested.
 
 The prover can't do trigonometry or logarithms. So the angle from the axis and the level's formula
 are each written out a second time in the claims, and the code is proved to match. That catches a

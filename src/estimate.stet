@@ -4,6 +4,8 @@ import ./mixer
 import ./products { Hertz, MaxOrder, Product, is_exact, is_wanted }
 import ./site { Antenna, Dbm, LossDb, Receiver, Site, Transmitter }
 
+part proofs/estimate
+
 // A transmitter, and the position of its antenna in the site's list.
 pub data Carrier { transmitter: Transmitter, antenna: Size }
 
@@ -146,6 +148,42 @@ fn predict(
   predictions
 }
 
+// Compares what a receiver is told, as `of` claims it, before and after its duplexer's figure is
+// raised or left alone. The other receivers may change in any way.
+pub proof fn duplexer_does_no_harm(
+  before: Site,
+  was: Reception,
+  after: Site,
+  now: Reception,
+  carriers: [Carrier],
+) {
+  require is_right(was, before, carriers), is_right(now, after, carriers)
+  require is_same_but_for_receivers(before, after), is_duplexer_raised(was.listener, now.listener)
+
+  claim lists_all_of(now, was) and lists_all_of(was, now)
+  claim every listed in was.predictions {
+    every again in now.predictions {
+      if again.product == listed.product {
+        again.level.dbm <= listed.level.dbm
+          and (has_own_carrier(listed.product, carriers, was.listener)
+            or again.level.dbm == listed.level.dbm)
+      }
+    }
+  } by {
+    carriers_follow(before, was, after, now, carriers)
+    if again.product == listed.product {
+      (product, intercept_dbm) = (listed.product, was.listener.receiver.intercept_dbm)
+      coefficients_are_within_order(product.terms)
+      mixer.follows_its_carriers(
+        product, intercept_dbm, was.carriers_dbm, listed.level, now.carriers_dbm, again.level,
+      )
+      mixer.follows_its_carriers(
+        product, intercept_dbm, now.carriers_dbm, again.level, was.carriers_dbm, listed.level,
+      )
+    }
+  }
+}
+
 // The rest of this file defines the words that the claims use.
 
 pub spec fn carriers_on(antennas: [Antenna]) -> [Carrier] {
@@ -260,4 +298,31 @@ pub spec fn is_within_null_depths(
   (power_dbm, rejection_db) = (carrier.transmitter.power_dbm, listener.receiver.rejection_db)
   (not coupling.crosses_null(from, to) or dbm >= power_dbm - from.null_depth_db - rejection_db)
     and (not coupling.crosses_null(to, from) or dbm >= power_dbm - to.null_depth_db - rejection_db)
+}
+
+spec fn is_same_but_for_receivers(a: Site, b: Site) -> Bool {
+  a.max_order == b.max_order
+    and a.antennas.size == b.antennas.size
+    and every at, antenna in a.antennas {
+      identical(Antenna { ..antenna, receivers: b.antennas[at].receivers }, b.antennas[at])
+    }
+}
+
+// Whether `now` differs from `was` only in a duplexer's figure that's at least as high.
+spec fn is_duplexer_raised(was: Listener, now: Listener) -> Bool {
+  now.antenna == was.antenna
+    and now.receiver.duplexer_db >= was.receiver.duplexer_db
+    and identical(Receiver { ..was.receiver, duplexer_db: now.receiver.duplexer_db }, now.receiver)
+}
+
+spec fn lists_all_of(reception: Reception, other: Reception) -> Bool {
+  every wanted in other.predictions {
+    any listed in reception.predictions { listed.product == wanted.product }
+  }
+}
+
+spec fn has_own_carrier(product: Product, carriers: [Carrier], listener: Listener) -> Bool {
+  any term in product.terms {
+    carriers.get(term.signal) is some(carrier) and carrier.antenna == listener.antenna
+  }
 }

@@ -150,6 +150,8 @@ test "a duplexer weakens just its own antenna's carriers that are outside the pa
   changed.antennas[0].receivers[0].duplexer_db = figure
   rise = figure - receiver.duplexer_db
   (before, after) = (estimate.of(mast), estimate.of(changed))
+  expect after.carriers == before.carriers
+
   is_behind = before.carriers.map(
     carrier => carrier.antenna == 0
       and not (receiver.low_hz <= carrier.transmitter.frequency_hz <= receiver.high_hz)

@@ -2,6 +2,8 @@
 import ./products { Product, Term }
 import ./site { Dbm }
 
+part proofs/mixer
+
 // A transmitter's power, less the loss of a path or a duplexer, and of a filter.
 pub type CarrierDbm = F64 where -5000.0 <= it <= 1000.0
 
@@ -106,3 +108,35 @@ fn shape_db(product: Product) -> F64 {
 }
 
 fn factorial_db(n: Int) -> FactorialDb { 20.0 * F64(n + 1).ln_gamma() / 10.0.ln() }
+
+// A product is no stronger if none of its own carriers is, whatever the other carriers do.
+pub proof fn follows_its_carriers(
+  product: Product,
+  intercept_dbm: Dbm,
+  before: [CarrierDbm],
+  was: Level,
+  after: [CarrierDbm],
+  now: Level,
+) {
+  require every term in product.terms { term.coefficient.abs() <= 1000 }
+  require is_level_of(was, product, before, intercept_dbm)
+  require is_level_of(now, product, after, intercept_dbm)
+
+  claim if are_no_stronger(product.terms, after, before) { now.dbm <= was.dbm }
+
+  if are_no_stronger(product.terms, after, before) {
+    drive_follows(product.terms, after, before)
+    shift_keeps_order(
+      drive_of(product.terms, after),
+      drive_of(product.terms, before),
+      F64(product.order - 1) * intercept_dbm,
+      form_db(product),
+    )
+  }
+}
+
+pub spec fn are_no_stronger(terms: [Term], these: [CarrierDbm], those: [CarrierDbm]) -> Bool {
+  every term in terms {
+    (these.get(term.signal) else 0.0) <= (those.get(term.signal) else 0.0)
+  }
+}
