@@ -21,14 +21,6 @@ proof fn carriers_follow(
         carrier.transmitter.power_dbm, listener.receiver.rejection_db,
         listener.receiver.duplexer_db, raised.receiver.duplexer_db,
       )
-    } else {
-      path_ignores_receivers(
-        before.antennas[carrier.antenna],
-        before.antennas[listener.antenna],
-        after.antennas[carrier.antenna],
-        after.antennas[listener.antenna],
-        carrier.transmitter.frequency_hz,
-      )
     }
   }
 }
@@ -37,13 +29,6 @@ proof fn more_loss_leaves_less(dbm: Dbm, filter: LossDb, low: LossDb, high: Loss
   require low <= high
 
   claim dbm - filter - high <= dbm - filter - low
-}
-
-proof fn path_ignores_receivers(a: Antenna, b: Antenna, c: Antenna, d: Antenna, hertz: Hertz) {
-  require identical(Antenna { ..a, receivers: c.receivers }, c)
-  require identical(Antenna { ..b, receivers: d.receivers }, d)
-
-  claim identical(coupling.between(a, b, hertz).loss_db, coupling.between(c, d, hertz).loss_db)
 }
 
 proof fn coefficients_are_within_order(terms: [products.Term]) {

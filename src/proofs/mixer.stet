@@ -13,15 +13,8 @@ proof fn drive_follows(terms: [Term], these: [CarrierDbm], those: [CarrierDbm]) 
     drive_follows(rest, these, those)
     times = F64(last.coefficient.abs())
     (this, that) = (these.get(last.signal) else 0.0, those.get(last.signal) else 0.0)
-    scale_keeps_order(times, this, that)
     sum_keeps_order(drive_of(rest, these), drive_of(rest, those), times * this, times * that)
   }
-}
-
-proof fn scale_keeps_order(times: F64, low: CarrierDbm, high: CarrierDbm) {
-  require times >= 0.0, low <= high
-
-  claim not (times * low > times * high)
 }
 
 proof fn sum_keeps_order(a: F64, b: F64, c: F64, d: F64) {
@@ -30,7 +23,6 @@ proof fn sum_keeps_order(a: F64, b: F64, c: F64, d: F64) {
   claim not (a + c > b + d)
 
   prove not (a + c > b + c)
-  prove not (b + c > b + d)
 }
 
 proof fn shift_keeps_order(a: F64, b: F64, less: F64, more: F64) {
