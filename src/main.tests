@@ -60,6 +60,19 @@ test "a duplexer is in addition to the receiver's filter" with scenarios {
   })
 }
 
+test "a frequency with a point or an exponent is refused, with how to write it" with scenarios {
+  (before, after, place) = each(
+    ("460100000", "460.1e6", "transmitters[0].frequency_hz"),
+    ("465093750", "465.09375", "receivers[0].low_hz"),
+  )
+
+  advice = "must be a whole number in digits alone, with no point or exponent"
+  with_tool(() => {
+    expect run_command("-", input: repeater.replace(before, after))
+      == CommandResult { exit_code: 1, stderr: "mastmix: antennas[0].{place}: {advice}\n" }
+  })
+}
+
 // Few frequencies and powers make ties, which is where the file's order could show through. Names
 // are unique, but in no order and of both cases.
 type Channel = Int where 10 <= it <= 14
