@@ -29,6 +29,9 @@
 - Two transmitters on one frequency are two signals.
 - A duplexer has its own figure, `duplexer_db`. A transmitter on a receiver's own antenna reaches it
   with no path loss, so only that and `rejection_db` are between them.
+- A number with a point or an exponent in `frequency_hz`, `low_hz`, `high_hz` or `max_order` is
+  refused with its place and the advice to use digits alone, even if it's whole or out of range. One
+  that isn't JSON at all, such as `460.` or `.5`, is a syntax error.
 - Two antennas in exactly the same place are refused, since there's no direction between them.
 - A name can't be empty, hold a control character, or start or end with a space of any kind.
   Invisible characters don't count, so they can't fill a name or hide such a space.

@@ -20,7 +20,9 @@ quietly with 141.
 
 ## The site file
 It's JSON, like [examples/hilltop.json](examples/hilltop.json), with `max_order` (1 to 1,000) and a
-list of `antennas`. A field with no default is required, and an unknown one is refused.
+list of `antennas`. A field with no default is required, and an unknown one is refused. Write
+`max_order`, `frequency_hz`, `low_hz` and `high_hz` in digits alone, with no point or exponent:
+`460100000`, and not `460.1e6`.
 
 | Antenna | Meaning | Default |
 |-|-|-|
@@ -37,7 +39,7 @@ list of `antennas`. A field with no default is required, and an unknown one is r
 | Transmitter | Meaning | Default |
 |-|-|-|
 | `name` | Unique among all transmitters | |
-| `frequency_hz` | Whole hertz, up to 3 THz, with no point or exponent | |
+| `frequency_hz` | Whole hertz, up to 3 THz | |
 | `power_dbm` | Power into the antenna | |
 
 | Receiver | Meaning | Default |
@@ -126,7 +128,7 @@ are each written out a second time in the claims, and the code is proved to matc
 slip in the code, but that those formulas are the right ones is only tested.
 
 Only tested:
-- Decoding the JSON, and that the order of its fields doesn't matter.
+- Decoding the JSON, the wording of its refusals, and that the order of its fields doesn't matter.
 - Which ways of typing a name look the same, and so count as one name.
 - The directions, gains and free-space losses, and so a path's loss before the cap.
 - That turning the whole mast changes no loss. Rounding can still decide a path that's exactly at

@@ -74,7 +74,7 @@ pub fn parse(source: [u8]) -> Site {
   claim if succeeds { is_valid(result.antennas) }
 
   written = json.decode_strict<Site>(source, accepts_non_finite: false) catch e {
-    fail InvalidSite { message: describe(e) }
+    fail InvalidSite { message: describe(e, source) }
   }
 
   checked(written)
@@ -149,8 +149,33 @@ pub proof fn file_order_is_lost(a: Site, moved: [Antenna], b: Site) {
   if is_valid(in_order(a.antennas)) { same_antennas_agree(a.antennas, moved, b.antennas) }
 }
 
-fn describe(problem: json.Error) -> Text {
+fn describe(problem: json.Error, source: [u8]) -> Text {
+  if problem.cause == :invalid
+      and takes_whole_number(problem.path)
+      and problem.offset is some(at)
+      and has_point_or_exponent(source[at..]) {
+    return "{problem.path}: must be a whole number in digits alone, with no point or exponent"
+  }
+
   if problem.path.is_empty() { "{problem.reason}" } else { "{problem.path}: {problem.reason}" }
+}
+
+// A path is like antennas[0].receivers[1].low_hz, with any escapes that the file's names have.
+fn takes_whole_number(path: Str) -> Bool {
+  unescaped = json.unquote("\"{path}\"") else return false
+  match unescaped.split('.').map(step => step.cut('[').0) {
+    ["max_order"] => true
+    ["antennas", "transmitters", "frequency_hz"] => true
+    ["antennas", "receivers", "low_hz" | "high_hz"] => true
+    else => false
+  }
+}
+
+const sign_and_digits = ascii_set("-0123456789")
+
+// Whether `source` starts with a JSON number that has either.
+fn has_point_or_exponent(source: [u8]) -> Bool {
+  source.get(source.skip(0, sign_and_digits)) is some('.' | 'e' | 'E')
 }
 
 // A transmitter that was pasted in twice would otherwise repeat every one of its products.
