@@ -56,14 +56,15 @@ list of `antennas`. A field with no default is required, and an unknown one is r
   noise suppression at the receive frequency. It's taken off every carrier outside the passband
   from the receiver's own antenna, so if there are several, enter the least of their isolations.
 - `rejection_db` is the *out-of-band rejection*, or *stopband attenuation*, of the receiver's
-  preselector or bandpass filter, at the other carriers' frequencies. Enter the least of them. Don't
-  put a notch duplexer's isolation here, since it would hide other antennas' products.
+  preselector or bandpass filter, at the frequencies of all the site's transmitters. Enter the least
+  of them. Don't put a notch duplexer's isolation here, since it would hide the products of other
+  antennas' carriers.
 - The two add up, so count nothing twice. If a bandpass duplexer isolates by 90 dB and takes 30 dB
   off other antennas' carriers, add 30 to `rejection_db` and enter 60 as `duplexer_db`.
 
 Each receiver has its own figures, even on a shared antenna. On an antenna with no transmitter,
-`duplexer_db` changes nothing. [examples/repeater.json](examples/repeater.json) has a repeater behind
-a notch duplexer.
+`duplexer_db` changes nothing. [examples/repeater.json](examples/repeater.json) has a repeater
+behind a notch duplexer.
 
 ## The model
 **Patterns.** An antenna's axis runs along its elements, and is vertical until it's tilted or rolled.
@@ -115,8 +116,8 @@ Proved:
 - A path within 10° of an antenna's axis has no more loss than that antenna's null depth. No other
   path is capped, the cap never adds loss, and no loss is negative.
 - A carrier from another antenna reaches a receiver at its power, less the capped loss and the
-  filter. One from its own antenna loses the filter and the duplexer. Neither of those takes anything
-  off a carrier in the passband.
+  filter. One from its own antenna loses the filter and the duplexer. Neither of those takes
+  anything off a carrier in the passband.
 - A product's level is the formula's, or its weakest carrier's if that's lower, and it's marked as
   saturated just then. It's never above the power of a transmitter in it.
 - Raising a receiver's `duplexer_db` lists the same products, makes none stronger, and leaves the
