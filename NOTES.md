@@ -16,6 +16,12 @@
    made only of carriers from other antennas.
 9. Raising a duplexer's figure never makes a product stronger.
 10. A site with no `duplexer_db` gets the report that it got before there was such a field.
+11. The advice is true. If I add a failing receiver's More filter figure to its `rejection_db`, it
+    passes, and with 1 dB less it fails. If I take a transmitter out of the file, the receiver gets
+    the count, total and verdict of that row.
+12. A total leaves out none of the report's products, so a receiver never passes while one of them
+    is above its limit.
+13. Without `--verdict`, limits change neither the report nor the exit code.
 
 ## Other rules
 - The null depth caps a path's whole loss, distance included. The jump at the null's edge is
@@ -47,3 +53,10 @@
   of exactly the same level are listed by order and then frequency.
 - Frequencies are printed to the hertz, and other figures are rounded to two places. Along an
   antenna's axis, the azimuth is printed as `-`.
+- A `limit_dbm` of `null` is a bad value, and a bad value is refused with or without `--verdict`. If
+  several receivers have no limit, the first by name is the one that's reported.
+- A verdict allows nothing for rounding. A margin that prints as 0.00 can pass or fail, and binary
+  arithmetic can decide a total that's equal to its limit on paper.
+- Any second product, however weak, puts a total above the first. So a carrier in the passband that's
+  exactly at the limit passes alone, and with another product it fails, and a filter is no help.
+- The More filter figure is added to `rejection_db` in decimal, as I'd type the sum.
