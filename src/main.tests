@@ -23,6 +23,16 @@ test "the example, from a file or from standard input" with scenarios {
   })
 }
 
+test "limits don't change the report or its exit code" with scenarios {
+  source = example
+    .replace(`"max_order": 5`, `"max_order": 5, "limit_dbm": -107`)
+    .replace(`"rejection_db": 25`, `"rejection_db": 25, "limit_dbm": -119`)
+
+  with_tool(() => {
+    expect run_command("-", input: source) == CommandResult { stdout: example_report }
+  })
+}
+
 test "each failure has its exit code, and prints no report" with scenarios {
   with_tool(() => {
     expect run_command("-", input: example.replace("roads", "pager"))

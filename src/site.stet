@@ -41,7 +41,10 @@ pub data Receiver {
   intercept_dbm: Dbm = 20.0,
   rejection_db: LossDb = 0.0,  // What its filter takes off a carrier outside the passband.
   duplexer_db: LossDb = 0.0,   // What such a carrier also loses if it's from the same antenna.
+  limit_dbm: Dbm? = none,      // The most interference that it can bear.
 } where low_hz <= high_hz, "low_hz is above high_hz"
+
+pub Receiver is Json { null_is_none = false }
 
 pub data Antenna {
   name: Name,
@@ -57,9 +60,13 @@ pub data Antenna {
   receivers: List<Receiver> = [],
 }
 
-pub data Site { max_order: MaxOrder, antennas: List<Antenna> }
+pub data Site {
+  max_order: MaxOrder,
+  antennas: List<Antenna>,
+  limit_dbm: Dbm? = none,  // The limit of each receiver that has none of its own.
+}
 
-pub Site is Json
+pub Site is Json { null_is_none = false }
 
 pub data InvalidSite { message: Text }
 
@@ -140,7 +147,7 @@ spec fn is_same_antenna(a: Antenna, b: Antenna) -> Bool {
 // Any reordering of an accepted file is accepted too, and gives the very same site. `moved` has the
 // antennas of `a` in the order of `b`.
 pub proof fn file_order_is_lost(a: Site, moved: [Antenna], b: Site) {
-  require a.max_order == b.max_order
+  require a.max_order == b.max_order, identical(a.limit_dbm, b.limit_dbm)
   require is_permutation(a.antennas, moved), moved.size == b.antennas.size
   require every at, antenna in moved { is_same_antenna(antenna, b.antennas[at]) }
 

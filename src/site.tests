@@ -69,6 +69,23 @@ test "a duplexer's figure is a number from 0 to 1,000" {
   expect refusal_with_duplexer("null") == "{place}: is null"
 }
 
+test "a limit is a number from -1,000 to 1,000, on a receiver or at the top" {
+  (before, place) =
+    each(("200", "antennas[0].receivers[0].limit_dbm"), (`"max_order": 3`, "limit_dbm"))
+  (value, problem) = each(
+    ("-1000.01", "must be -1000.0 to 1000.0"),
+    ("1000.01", "must be -1000.0 to 1000.0"),
+    (`"-119"`, "must be a number"),
+    (`"NaN"`, "must be a finite number"),
+    ("null", "is null"),
+  )
+
+  expect refusal_with(before, "{before}, \"limit_dbm\": {value}") == "{place}: {problem}"
+  for good in ["-1000", "-119.5", "1000"] {
+    expect refusal_with(before, "{before}, \"limit_dbm\": {good}") == "accepted"
+  }
+}
+
 test "a misspelled or missing field is refused, and so is broken JSON" {
   expect refusal_with("east_m", "west_m").starts_with("antennas[1].west_m: line 4")
   expect refusal_with(`, "null_depth_db": 35`, "") == "antennas[0].null_depth_db: is needed"
