@@ -60,7 +60,7 @@ fn all_carriers(antennas: [Antenna]) -> List<Carrier> {
   carriers
 }
 
-fn all_listeners(antennas: [Antenna]) -> List<Listener> {
+pub fn all_listeners(antennas: [Antenna]) -> List<Listener> {
   claim is_permutation(result, listeners_on(antennas))
 
   var listeners = List<Listener>()

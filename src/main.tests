@@ -83,6 +83,36 @@ test "a frequency with a point or an exponent is refused, with how to write it" 
   })
 }
 
+test "--verdict exits with 4 just when a receiver fails" with scenarios {
+  (limit, exit_code) = each((-97, 4), (-96, 0))
+  source = example.replace(`"max_order": 5`, "\"max_order\": 5, \"limit_dbm\": {limit}")
+  with_tool(() => {
+    expect run_command("--verdict -", input: source).exit_code == exit_code
+  })
+}
+
+test "--verdict needs a limit for each receiver, even one with no products" with scenarios {
+  source = example.replace(
+    `"rejection_db": 25}`,
+    `"rejection_db": 25, "limit_dbm": -119}, {"name": "idle", "low_hz": 9, "high_hz": 9}`,
+  )
+
+  advice = "needs a limit_dbm, of its own or at the top of the site"
+  with_tool(() => {
+    expect run_command("--verdict site.json")
+      == CommandResult { exit_code: 1, stderr: "mastmix: receiver \"fire\" {advice}\n" }
+    expect run_command("--verdict -", input: source)
+      == CommandResult { exit_code: 1, stderr: "mastmix: receiver \"idle\" {advice}\n" }
+  })
+}
+
+test "a site with no receivers has no verdicts" with scenarios {
+  with_tool(() => {
+    expect run_command("--verdict -", input: `{"max_order": 3, "antennas": []}`)
+      == CommandResult { stdout: "Verdicts, up to order 3\nNone.\n" }
+  })
+}
+
 // Few frequencies and powers make ties, which is where the file's order could show through. Names
 // are unique, but in no order and of both cases.
 type Channel = Int where 10 <= it <= 14

@@ -144,7 +144,7 @@ fn is_plain_word(word: Str) -> Bool {
   (unicode.is_letter(first) or unicode.is_digit(first)) and not word.has('*')
 }
 
-fn section(
+pub fn section(
   title: Str,
   take headings: List<Text>,
   alignments: [unicode.Align],
@@ -158,7 +158,7 @@ fn section(
 // Shows every hertz, with no float in between.
 fn megahertz(hertz: Int) -> Text { "{hertz / 1_000_000}.{(hertz % 1_000_000).zero_pad(6)}" }
 
-fn figure(value: F64) -> Text {
+pub fn figure(value: F64) -> Text {
   text = value.to_fixed(2)
   if text == "-0.00" { "0.00" } else { text }
 }

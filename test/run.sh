@@ -25,9 +25,19 @@ test "$code" = 1
 test ! -s out
 echo 'mastmix: max_order: must be 1 to 1000' | diff - err
 
+code=0
+sed 's/"max_order": 1000/&, "limit_dbm": -1000/' site.json > failing.json
+"$PROGRAM" --verdict failing.json > out || code=$?
+test "$code" = 4
+
 if [ -w /dev/full ]; then
   code=0
   "$PROGRAM" site.json > /dev/full 2> err || code=$?
+  test "$code" = 3
+  grep -q '^mastmix: the output is incomplete: ' err
+
+  code=0
+  "$PROGRAM" --verdict failing.json > /dev/full 2> err || code=$?
   test "$code" = 3
   grep -q '^mastmix: the output is incomplete: ' err
 fi

@@ -1,0 +1,41 @@
+// Lays out the verdicts as plain text.
+import ./report { figure, section }
+import ./verdict { Verdict }
+
+pub fn of(verdicts: [Verdict], max_order: Int) -> Text {
+  worst_first = verdicts.sorted_by(each => (as_printed(margin_db(each)), each.receiver.name[..]))
+  section(
+    "Verdicts, up to order {max_order}",
+    ["Receiver", "Products", "Total dBm", "Limit dBm", "Margin dB", "Verdict"],
+    [:left, :right, :right, :right, :right],
+    worst_first.map(verdict_row),
+  )
+}
+
+fn verdict_row(judged: Verdict) -> List<Text> {
+  [
+    judged.receiver.name,
+    "{judged.total.count}",
+    figure_or_dash(judged.total.dbm),
+    figure(judged.limit_dbm),
+    figure_or_dash(margin_db(judged)),
+    pass_or_fail(judged.passes()),
+  ]
+}
+
+fn margin_db(judged: Verdict) -> F64 { judged.limit_dbm - judged.total.dbm }
+
+// With no products, a total is minus infinity and its margin is infinity. So they sort at an end.
+fn figure_or_dash(value: F64) -> Text {
+  if value.is_finite() { figure(value) } else { "-" }
+}
+
+// Figures that look the same are a tie.
+fn as_printed(value: F64) -> F64 {
+  if not value.is_finite() { return value }
+  figure(value).to_float() else panic("a figure is a number")
+}
+
+fn pass_or_fail(passes: Bool) -> Text {
+  if passes { "pass" } else { "fail" }
+}
