@@ -148,6 +148,22 @@ fn predict(
   predictions
 }
 
+// The levels that a reception's products would have if its receiver had this filter. Saturation
+// and carriers in the passband make each one fall at its own rate, so they're worked out afresh.
+pub fn levels_behind(
+  rejection_db: LossDb,
+  mast: Site,
+  carriers: [Carrier],
+  reception: Reception,
+) -> List<F64> {
+  receiver = Receiver { ..reception.listener.receiver, rejection_db }
+  listener = Listener { ..reception.listener, receiver }
+  carriers_dbm = carriers.map(carrier => input_dbm(mast.antennas, carrier, listener))
+  reception.predictions.map(
+    listed => mixer.level(listed.product, carriers_dbm, receiver.intercept_dbm).dbm
+  )
+}
+
 // Compares what a receiver is told, as `of` claims it, before and after its duplexer's figure is
 // raised or left alone. The other receivers may change in any way.
 pub proof fn duplexer_does_no_harm(

@@ -232,3 +232,47 @@ test "a duplexer weakens just its own antenna's carriers that are outside the pa
     }
   }
 }
+
+type Limit = Int where -200 <= it <= 40
+
+// The verdict of the receiver that's at this position in order of name.
+fn verdict_from_file(mast: Site, at: Int) -> verdict.Verdict {
+  verdict.of(site.parse(json.encode(mast)))[at]
+}
+
+fn with_more_filter(take mast: Site, name: Str, more_db: F64) -> Site {
+  for edit antenna in mast.antennas {
+    for edit receiver in antenna.receivers {
+      if receiver.name == name { receiver.rejection_db += more_db }
+    }
+  }
+
+  mast
+}
+
+test "a receiver passes with its More filter figure, and fails with any less" (
+  mounts: Mounts,
+  radios: Radios,
+  max_order: Order,
+  limit: Limit,
+  less: u8,
+) {
+  // Each receiver moves off its own transmitter's frequency, which no filter would help with.
+  var mast = Site { ..site_of(mounts, radios, max_order), limit_dbm: F64(limit) }
+  for edit antenna in mast.antennas {
+    for edit receiver in antenna.receivers { receiver.high_hz = receiver.low_hz }
+  }
+
+  for at, judged in verdict.of(mast) {
+    name = judged.receiver.name
+    if judged.more_filter_db is some(db) {
+      expect verdict_from_file(with_more_filter(mast, name, F64(db)), at).passes()
+      for short in [db - 1, db - 2 - Int(less)].filter(short => short >= 0) {
+        expect not verdict_from_file(with_more_filter(mast, name, F64(short)), at).passes()
+      }
+    } else {
+      deepest = with_more_filter(mast, name, 1000.0 - judged.receiver.rejection_db)
+      expect not verdict_from_file(deepest, at).passes()
+    }
+  }
+}

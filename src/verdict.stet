@@ -1,9 +1,14 @@
-// Judges what each receiver hears against its limit.
-import ./estimate { Reception }
-import ./site { Dbm, InvalidSite, Receiver, Site }
+// Judges what each receiver hears against its limit, and works out what would cure one that fails.
+import ./estimate { Carrier, Reception }
+import ./site { Dbm, InvalidSite, LossDb, Receiver, Site }
 import ./total { Total }
 
-pub data Verdict { receiver: Receiver, limit_dbm: Dbm, total: Total }
+pub data Verdict {
+  receiver: Receiver,
+  limit_dbm: Dbm,
+  total: Total,
+  more_filter_db: Int? = 0,  // This is none if no filter would help.
+}
 
 pub fn Verdict.passes(self) -> Bool { @total.is_within(@limit_dbm) }
 
@@ -13,7 +18,7 @@ pub fn of(mast: Site) -> List<Verdict> {
   for listener in estimate.all_listeners(mast.antennas) { _ = limit_of(listener.receiver, mast) }
 
   found = estimate.of(mast)
-  found.receptions.map(reception => judge(mast, reception))
+  found.receptions.map(reception => judge(mast, found.carriers, reception))
 }
 
 fn limit_of(receiver: Receiver, mast: Site) -> Dbm {
@@ -22,11 +27,55 @@ fn limit_of(receiver: Receiver, mast: Site) -> Dbm {
   }
 }
 
-fn judge(mast: Site, reception: Reception) -> Verdict {
+fn judge(mast: Site, carriers: [Carrier], reception: Reception) -> Verdict {
   receiver = reception.listener.receiver
+  limit_dbm = limit_of(receiver, mast)
+  heard = total.of(reception.predictions.map(listed => listed.level.dbm))
+  if heard.is_within(limit_dbm) { return Verdict { receiver, limit_dbm, total: heard } }
+
   Verdict {
     receiver,
-    limit_dbm: limit_of(receiver, mast),
-    total: total.of(reception.predictions.map(listed => listed.level.dbm)),
+    limit_dbm,
+    total: heard,
+    more_filter_db: least_cure_db(mast, carriers, reception, limit_dbm),
   }
+}
+
+// How much more filter a failing receiver needs. More never raises its total, so this bisects.
+fn least_cure_db(mast: Site, carriers: [Carrier], reception: Reception, limit_dbm: Dbm) -> Int? {
+  var too_little = 0, enough = room_db(reception.listener.receiver.rejection_db)
+  if not is_cured_by(enough, mast, carriers, reception, limit_dbm) { return none }
+  while enough - too_little > 1 {
+    middle = (too_little + enough) / 2
+    if is_cured_by(middle, mast, carriers, reception, limit_dbm) {
+      enough = middle
+    } else {
+      too_little = middle
+    }
+  }
+
+  enough
+}
+
+fn is_cured_by(
+  more_db: Int,
+  mast: Site,
+  carriers: [Carrier],
+  reception: Reception,
+  limit_dbm: Dbm,
+) -> Bool {
+  rejection_db = typed_sum(reception.listener.receiver.rejection_db, more_db)
+  total.of(estimate.levels_behind(rejection_db, mast, carriers, reception)).is_within(limit_dbm)
+}
+
+// The most whole dB that could be added to this figure, and leave it a LossDb.
+fn room_db(rejection_db: LossDb) -> Int {
+  (1000.0 - rejection_db.ceil()).to_int() else panic("a loss is finite")
+}
+
+// Adds in decimal, as the engineer will. In binary, 10.01 + 6 is less than 16.01, and that's enough
+// to fail a receiver that would be exactly at its limit.
+fn typed_sum(rejection_db: LossDb, more_db: Int) -> LossDb {
+  fraction = rejection_db.without_exponent().cut('.').1 else "0"
+  "{rejection_db.floor() + F64(more_db)}.{fraction}".to_float() else panic("it's a number")
 }

@@ -2,10 +2,12 @@ import ./site { Receiver }
 import ./total
 
 fn hearing(name: Str, levels_dbm: [F64]) -> Verdict {
+  heard = total.of(levels_dbm)
   Verdict {
     receiver: Receiver { name, low_hz: 1, high_hz: 1 },
     limit_dbm: -100.0,
-    total: total.of(levels_dbm),
+    total: heard,
+    more_filter_db: if heard.is_within(-100.0) { 0 } else { 1 },
   }
 }
 
@@ -21,13 +23,13 @@ test "rows go by the margin as printed, and then by name, but a verdict isn't ro
 
   expect of(verdicts, 3) == """
     Verdicts, up to order 3
-    Receiver  Products  Total dBm  Limit dBm  Margin dB  Verdict
-    e                1     -99.99    -100.00      -0.01  fail
-    B                1    -100.00    -100.00       0.00  pass
-    a                1    -100.00    -100.00       0.00  fail
-    c                1    -109.00    -100.00       9.00  pass
-    d                1    -110.00    -100.00      10.00  pass
-    A                0          -    -100.00          -  pass
+    Receiver  Products  Total dBm  Limit dBm  Margin dB  More filter dB  Verdict
+    e                1     -99.99    -100.00      -0.01               1  fail
+    B                1    -100.00    -100.00       0.00               0  pass
+    a                1    -100.00    -100.00       0.00               1  fail
+    c                1    -109.00    -100.00       9.00               0  pass
+    d                1    -110.00    -100.00      10.00               0  pass
+    A                0          -    -100.00          -               0  pass
 
     """
 }

@@ -1,0 +1,52 @@
+import ./helpers { dipole_at }
+import ./site { Antenna, Transmitter }
+
+// A at 155 MHz and B at 156 MHz share an antenna with the receiver, and 2A - B is at 154 MHz.
+fn sharing(receiver: Receiver) -> Site {
+  a = Transmitter { name: "A", frequency_hz: 155_000_000, power_dbm: 47.0 }
+  b = Transmitter { name: "B", frequency_hz: 156_000_000, power_dbm: 44.0 }
+  Site {
+    max_order: 3,
+    antennas: [
+      Antenna { ..dipole_at(0.0, 0.0, 30.0), transmitters: [a, b], receivers: [receiver] },
+    ],
+  }
+}
+
+// With this intercept, 2A - B is always saturated, at 44 dBm less the filter.
+const saturating = Receiver {
+  name: "R",
+  low_hz: 154_000_000,
+  high_hz: 154_000_000,
+  intercept_dbm: -1000.0,
+}
+
+fn cure_of(rejection_db: LossDb, limit_dbm: Dbm) -> Int? {
+  of(sharing(Receiver { ..saturating, rejection_db, limit_dbm }))[0].more_filter_db
+}
+
+test "a receiver that's exactly at its limit needs no more filter" {
+  expect cure_of(0.0, 44.0) == 0 and cure_of(0.0, 43.0) == 1 and cure_of(0.0, 42.99) == 2
+}
+
+test "more filter may bring rejection_db to 1,000, and no further" {
+  expect cure_of(0.0, -956.0) == 1000 and cure_of(0.0, -956.01) is none
+  expect cure_of(900.5, -955.5) == 99 and cure_of(900.5, -955.51) is none
+  expect cure_of(999.0, -956.0) == 1 and cure_of(each(999.5, 1000.0), -956.01) is none
+}
+
+test "more filter is added as it would be typed" {
+  expect cure_of(10.01, 27.99) == 6 and cure_of(16.01, 27.99) == 0
+  expect typed_sum(-0.0, 0) == 0.0 and typed_sum(1.5e-7, 3) == 3.000_000_15
+}
+
+test "any figure can be raised by all of its room" (rejection_db: LossDb) {
+  expect typed_sum(rejection_db, 0) == rejection_db
+  expect 999.0 <= typed_sum(rejection_db, room_db(rejection_db)) <= 1000.0
+}
+
+test "a filter helps beside a carrier in the passband only if that's below the limit" {
+  wide = Receiver { ..saturating, high_hz: 155_000_000 }
+  expect of(sharing(Receiver { ..wide, limit_dbm: 47.01 }))[0].more_filter_db == 24
+  expect of(sharing(Receiver { ..wide, limit_dbm: 47.0 }))[0].more_filter_db is none
+}
