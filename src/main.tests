@@ -276,3 +276,27 @@ test "a receiver passes with its More filter figure, and fails with any less" (
     }
   }
 }
+
+test "taking a transmitter out of the file leaves exactly what its row says" (
+  mounts: Mounts,
+  radios: Radios,
+  max_order: Order,
+) {
+  mast = Site { ..site_of(mounts, radios, max_order), limit_dbm: -1000.0 }
+  verdicts = verdict.of(mast)
+  for name in mast.antennas.flat_map(antenna => antenna.transmitters.map(each => each.name)) {
+    var reduced = copy mast
+    for edit antenna in reduced.antennas { antenna.transmitters.retain(each => each.name != name) }
+
+    for at, now in verdict.of(site.parse(json.encode(reduced))) {
+      was = verdicts[at]
+      if was.passes() { continue }
+      rows = was.outages.filter(outage => outage.transmitter == name).map(outage => outage.total)
+      if now.total.count == was.total.count {
+        expect rows.is_empty()
+      } else {
+        expect rows == [now.total]
+      }
+    }
+  }
+}

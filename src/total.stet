@@ -1,4 +1,5 @@
 // Adds up the powers of a receiver's products.
+import ./estimate { Prediction }
 
 // With no products there's no power, which is minus infinity in dBm.
 pub data Total { count: Int, dbm: F64 }
@@ -8,6 +9,42 @@ pub fn Total.is_within(self, limit_dbm: F64) -> Bool { @dbm <= limit_dbm }
 pub fn of(levels_dbm: [F64]) -> Total {
   strongest_dbm = levels_dbm.max() else return Total { count: 0, dbm: -F64.infinity() }
   from_shares(levels_dbm.size, levels_dbm.sum(dbm => share(dbm, strongest_dbm)), strongest_dbm)
+}
+
+pub fn of_listed(predictions: [Prediction]) -> Total {
+  of(predictions.map(listed => listed.level.dbm))
+}
+
+// For each of the site's signals, the total of the products that it takes no part in. Adding those
+// up afresh for every signal would be slow, so this takes its own shares off the whole.
+pub fn without_each(predictions: [Prediction], signal_count: Size) -> List<Total> {
+  strongest = predictions.first() else return List.filled(signal_count, of([]))
+  var shares: i128 = 0
+  var own_counts = List.filled(signal_count, 0), own_shares = List.filled(signal_count, i128(0))
+  for listed in predictions {
+    part = share(listed.level.dbm, strongest.level.dbm)
+    shares += part
+    for term in listed.product.terms {
+      own_counts[term.signal] += 1
+      own_shares[term.signal] += part
+    }
+  }
+
+  List.filled_by(signal_count, signal => if involves(strongest, signal) {
+    // What's left has another strongest product, and so other shares.
+    of(predictions.filter_map(listed => if involves(listed, signal) {
+      none
+    } else {
+      listed.level.dbm
+    }))
+  } else {
+    count = predictions.size - own_counts[signal]
+    from_shares(count, shares - own_shares[signal], strongest.level.dbm)
+  })
+}
+
+fn involves(listed: Prediction, signal: Int) -> Bool {
+  listed.product.terms.any(term => term.signal == signal)
 }
 
 // A power is counted in 2^-62 parts of the strongest product's. In milliwatts, the weakest levels

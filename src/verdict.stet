@@ -7,8 +7,12 @@ pub data Verdict {
   receiver: Receiver,
   limit_dbm: Dbm,
   total: Total,
-  more_filter_db: Int? = 0,  // This is none if no filter would help.
+  more_filter_db: Int? = 0,    // This is none if no filter would help.
+  outages: List<Outage> = [],  // If it fails, there's one for each transmitter in its products.
 }
+
+// What a receiver would be left with if this transmitter were off.
+pub data Outage { transmitter: Text, total: Total }
 
 pub fn Verdict.passes(self) -> Bool { @total.is_within(@limit_dbm) }
 
@@ -30,7 +34,7 @@ fn limit_of(receiver: Receiver, mast: Site) -> Dbm {
 fn judge(mast: Site, carriers: [Carrier], reception: Reception) -> Verdict {
   receiver = reception.listener.receiver
   limit_dbm = limit_of(receiver, mast)
-  heard = total.of(reception.predictions.map(listed => listed.level.dbm))
+  heard = total.of_listed(reception.predictions)
   if heard.is_within(limit_dbm) { return Verdict { receiver, limit_dbm, total: heard } }
 
   Verdict {
@@ -38,7 +42,19 @@ fn judge(mast: Site, carriers: [Carrier], reception: Reception) -> Verdict {
     limit_dbm,
     total: heard,
     more_filter_db: least_cure_db(mast, carriers, reception, limit_dbm),
+    outages: outages_of(carriers, reception),
   }
+}
+
+fn outages_of(carriers: [Carrier], reception: Reception) -> List<Outage> {
+  var outages = List<Outage>()
+  for signal, left in total.without_each(reception.predictions, carriers.size) {
+    if left.count < reception.predictions.size {
+      outages.push(Outage { transmitter: carriers[signal].transmitter.name, total: left })
+    }
+  }
+
+  outages
 }
 
 // How much more filter a failing receiver needs. More never raises its total, so this bisects.

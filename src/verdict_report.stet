@@ -2,14 +2,22 @@
 import ./report { figure, section }
 import ./verdict { Verdict }
 
+const max_outage_rows = 5
+
 pub fn of(verdicts: [Verdict], max_order: Int) -> Text {
   worst_first = verdicts.sorted_by(each => (as_printed(margin_db(each)), each.receiver.name[..]))
-  section(
+  var text = section(
     "Verdicts, up to order {max_order}",
     ["Receiver", "Products", "Total dBm", "Limit dBm", "Margin dB", "More filter dB", "Verdict"],
     [:left, :right, :right, :right, :right, :right],
     worst_first.map(verdict_row),
   )
+
+  for judged in worst_first {
+    if not judged.passes() { text.add("\n{outage_section(judged)}") }
+  }
+
+  text
 }
 
 fn verdict_row(judged: Verdict) -> List<Text> {
@@ -22,6 +30,21 @@ fn verdict_row(judged: Verdict) -> List<Text> {
     if judged.more_filter_db is some(db) { "{db}" } else { "no help" },
     pass_or_fail(judged.passes()),
   ]
+}
+
+fn outage_section(judged: Verdict) -> Text {
+  best_first = judged.outages.sorted_by(each => (as_printed(each.total.dbm), each.transmitter[..]))
+  section(
+    "Receiver {judged.receiver.name}, with one transmitter off",
+    ["Transmitter", "Products", "Total dBm", "Verdict"],
+    [:left, :right, :right],
+    best_first.first_items(max_outage_rows).map(outage => [
+      outage.transmitter,
+      "{outage.total.count}",
+      figure_or_dash(outage.total.dbm),
+      pass_or_fail(outage.total.is_within(judged.limit_dbm)),
+    ]),
+  )
 }
 
 fn margin_db(judged: Verdict) -> F64 { judged.limit_dbm - judged.total.dbm }
