@@ -5,7 +5,8 @@
       "name": "repeater", "height_m": 30, "east_m": 1.5, "pattern": "dipole", "null_depth_db": 30,
       "transmitters": [{"name": "fire-tx", "frequency_hz": 460100000, "power_dbm": 47}],
       "receivers": [
-        {"name": "fire-rx", "low_hz": 465093750, "high_hz": 465106250, "duplexer_db": 80}
+        {"name": "fire-rx", "low_hz": 465093750, "high_hz": 465106250, "duplexer_db": 80,
+         "limit_dbm": -119}
       ]
     },
     {

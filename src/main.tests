@@ -11,6 +11,7 @@ const example: Str = embed "../examples/hilltop.json"
 const example_report: Str = embed "../examples/hilltop.txt"
 const repeater: Str = embed "../examples/repeater.json"
 const repeater_report: Str = embed "../examples/repeater.txt"
+const repeater_verdict: Str = embed "../examples/repeater-verdict.txt"
 
 fn with_tool(scene: fn()) {
   scenarios.run(main, autostart: false, files: [("site.json", example)], scene)
@@ -110,6 +111,188 @@ test "a site with no receivers has no verdicts" with scenarios {
   with_tool(() => {
     expect run_command("--verdict -", input: `{"max_order": 3, "antennas": []}`)
       == CommandResult { stdout: "Verdicts, up to order 3\nNone.\n" }
+  })
+}
+
+// Expects this site to fail, and to print just this.
+fn expect_failing(source: Str, stdout: Str) {
+  with_tool(() => {
+    expect run_command("--verdict -", input: source) == CommandResult { exit_code: 4, stdout }
+  })
+}
+
+test "the repeater's verdict" with scenarios { expect_failing(repeater, repeater_verdict) }
+
+test "a receiver's own limit outranks the site's, and only those that fail get a table"
+    with scenarios {
+  source = """
+    \{"max_order": 3, "limit_dbm": -119, "antennas": [
+      \{"name": "low", "height_m": 30, "pattern": "dipole", "null_depth_db": 40,
+        "transmitters": [
+          \{"name": "pager", "frequency_hz": 153000000, "power_dbm": 40},
+          \{"name": "police", "frequency_hz": 155000000, "power_dbm": 40},
+          \{"name": "roads", "frequency_hz": 156000000, "power_dbm": 40},
+          \{"name": "water", "frequency_hz": 152000000, "power_dbm": 40}]},
+      \{"name": "top", "height_m": 40, "pattern": "dipole", "null_depth_db": 40,
+        "receivers": [
+          \{"name": "ambulance", "low_hz": 169993750, "high_hz": 170006250},
+          \{"name": "fire", "low_hz": 153993750, "high_hz": 154006250, "rejection_db": 29},
+          \{"name": "dispatch", "low_hz": 153993750, "high_hz": 154006250,
+            "rejection_db": 29, "limit_dbm": -107},
+          \{"name": "coast", "low_hz": 153993750, "high_hz": 154006250, "rejection_db": 40}]}
+    ]}
+    """
+
+  stdout = """
+    Verdicts, up to order 3
+    Receiver   Products  Total dBm  Limit dBm  Margin dB  More filter dB  Verdict
+    fire              4    -117.00    -119.00      -2.00               1  fail
+    dispatch          4    -117.00    -107.00      10.00               0  pass
+    coast             4    -150.00    -119.00      31.00               0  pass
+    ambulance         0          -    -119.00          -               0  pass
+
+    Receiver fire, with one transmitter off
+    Transmitter  Products  Total dBm  Verdict
+    pager               1    -127.00  pass
+    police              1    -127.00  pass
+    roads               2    -120.01  pass
+    water               2    -120.01  pass
+
+    """
+
+  expect_failing(source, stdout)
+}
+
+test "a filter is no help with a carrier in the passband" with scenarios {
+  source = """
+    \{"max_order": 2, "antennas": [
+      \{"name": "low", "height_m": 30, "pattern": "dipole", "null_depth_db": 40,
+        "transmitters": [
+          \{"name": "beacon", "frequency_hz": 154000000, "power_dbm": 10}]},
+      \{"name": "top", "height_m": 40, "pattern": "dipole", "null_depth_db": 40,
+        "receivers": [
+          \{"name": "fire", "low_hz": 153993750, "high_hz": 154006250, "limit_dbm": -119,
+            "rejection_db": 60},
+          \{"name": "monitor", "low_hz": 153993750, "high_hz": 154006250, "limit_dbm": -30}]}
+    ]}
+    """
+
+  stdout = """
+    Verdicts, up to order 2
+    Receiver  Products  Total dBm  Limit dBm  Margin dB  More filter dB  Verdict
+    fire             1     -30.00    -119.00     -89.00         no help  fail
+    monitor          1     -30.00     -30.00       0.00               0  pass
+
+    Receiver fire, with one transmitter off
+    Transmitter  Products  Total dBm  Verdict
+    beacon              0          -  pass
+
+    """
+
+  expect_failing(source, stdout)
+}
+
+test "more filter allows for saturation, and for the filter that's already there" with scenarios {
+  source = """
+    \{"max_order": 3, "antennas": [
+      \{"name": "only", "height_m": 30, "pattern": "dipole", "null_depth_db": 40,
+        "transmitters": [
+          \{"name": "police", "frequency_hz": 155000000, "power_dbm": 47},
+          \{"name": "roads", "frequency_hz": 156000000, "power_dbm": 44}],
+        "receivers": [
+          \{"name": "near", "low_hz": 153993750, "high_hz": 154006250, "limit_dbm": 30.5},
+          \{"name": "far", "low_hz": 153993750, "high_hz": 154006250, "limit_dbm": -119.5},
+          \{"name": "capped", "low_hz": 153993750, "high_hz": 154006250, "limit_dbm": -900,
+            "intercept_dbm": -1000, "rejection_db": 900.5},
+          \{"name": "beyond", "low_hz": 153993750, "high_hz": 154006250, "limit_dbm": -960,
+            "intercept_dbm": -1000, "rejection_db": 900.5}]}
+    ]}
+    """
+
+  stdout = """
+    Verdicts, up to order 3
+    Receiver  Products  Total dBm  Limit dBm  Margin dB  More filter dB  Verdict
+    far              1      44.00    -119.50    -163.50              73  fail
+    beyond           1    -856.50    -960.00    -103.50         no help  fail
+    capped           1    -856.50    -900.00     -43.50              44  fail
+    near             1      44.00      30.50     -13.50              14  fail
+
+    Receiver far, with one transmitter off
+    Transmitter  Products  Total dBm  Verdict
+    police              0          -  pass
+    roads               0          -  pass
+
+    Receiver beyond, with one transmitter off
+    Transmitter  Products  Total dBm  Verdict
+    police              0          -  pass
+    roads               0          -  pass
+
+    Receiver capped, with one transmitter off
+    Transmitter  Products  Total dBm  Verdict
+    police              0          -  pass
+    roads               0          -  pass
+
+    Receiver near, with one transmitter off
+    Transmitter  Products  Total dBm  Verdict
+    police              0          -  pass
+    roads               0          -  pass
+
+    """
+
+  expect_failing(source, stdout)
+}
+
+test "the five transmitters that would help most are shown" with scenarios {
+  source = """
+    \{"max_order": 3, "limit_dbm": -110, "antennas": [
+      \{"name": "low", "height_m": 30, "pattern": "dipole", "null_depth_db": 40,
+        "transmitters": [
+          \{"name": "zulu", "frequency_hz": 155000000, "power_dbm": 40},
+          \{"name": "yankee", "frequency_hz": 156000000, "power_dbm": 40},
+          \{"name": "mike", "frequency_hz": 154300000, "power_dbm": 38},
+          \{"name": "lima", "frequency_hz": 154600000, "power_dbm": 38},
+          \{"name": "bravo", "frequency_hz": 154070000, "power_dbm": 36},
+          \{"name": "alpha", "frequency_hz": 154140000, "power_dbm": 36},
+          \{"name": "able", "frequency_hz": 460000000, "power_dbm": 50}]},
+      \{"name": "top", "height_m": 40, "pattern": "dipole", "null_depth_db": 40,
+        "receivers": [
+          \{"name": "fire", "low_hz": 153993750, "high_hz": 154006250, "rejection_db": 22}]}
+    ]}
+    """
+
+  stdout = """
+    Verdicts, up to order 3
+    Receiver  Products  Total dBm  Limit dBm  Margin dB  More filter dB  Verdict
+    fire             3    -104.81    -110.00      -5.19               2  fail
+
+    Receiver fire, with one transmitter off
+    Transmitter  Products  Total dBm  Verdict
+    yankee              2    -111.03  pass
+    zulu                2    -111.03  pass
+    lima                2    -105.73  fail
+    mike                2    -105.73  fail
+    alpha               2    -105.03  fail
+
+    """
+
+  expect_failing(source, stdout)
+}
+
+test "the weakest products still have a total" with scenarios {
+  source = repeater
+    .replace(`"duplexer_db": 80`, `"duplexer_db": 1000, "rejection_db": 1000`)
+    .replace(`"limit_dbm": -119`, `"limit_dbm": -1000`)
+    .replace(`"power_dbm": 44`, `"power_dbm": -200`)
+
+  stdout = """
+    Verdicts, up to order 3
+    Receiver  Products  Total dBm  Limit dBm  Margin dB  More filter dB  Verdict
+    fire-rx          3   -3730.00   -1000.00    2730.00               0  pass
+
+    """
+
+  with_tool(() => {
+    expect run_command("--verdict -", input: source) == CommandResult { stdout }
   })
 }
 
