@@ -16,6 +16,7 @@ pub data Listener { receiver: Receiver, antenna: Size }
 
 pub data Reception {
   listener: Listener,
+  incidents_dbm: List<F64>,              // Each carrier's level before the duplexer and the filter.
   carriers_dbm: List<mixer.CarrierDbm>,  // Each carrier's level at this receiver's mixer.
   predictions: List<Prediction>,         // The strongest is first.
 }
@@ -82,41 +83,44 @@ fn receive(mast: Site, carriers: [Carrier], listener: Listener) -> Reception {
   }
 
   frequencies = carriers.map(carrier => carrier.transmitter.frequency_hz)
-  carriers_dbm = carriers.map(carrier => input_dbm(mast.antennas, carrier, listener))
-  predictions = predict(frequencies, carriers_dbm, mast.max_order, listener.receiver)
-  Reception { listener, carriers_dbm, predictions }
-}
-
-// The carrier's level at the receiver's mixer. If they share an antenna, there's no path between
-// them, only the receiver's duplexer and filter.
-fn input_dbm(antennas: [Antenna], carrier: Carrier, listener: Listener) -> mixer.CarrierDbm {
-  claim arrives_at(result, antennas, carrier, listener)
-  claim result <= carrier.transmitter.power_dbm
-  claim is_within_null_depths(result, antennas, carrier, listener)
-
-  (frequency, receiver) = (carrier.transmitter.frequency_hz, listener.receiver)
-  (from, to) = (antennas[carrier.antenna], antennas[listener.antenna])
-  is_in_passband = receiver.low_hz <= frequency <= receiver.high_hz
-  filter_db = if is_in_passband { 0.0 } else { receiver.rejection_db }
-  power_dbm = carrier.transmitter.power_dbm
-  if carrier.antenna == listener.antenna {
-    duplexer_db = if is_in_passband { 0.0 } else { receiver.duplexer_db }
-    return power_dbm - filter_db - duplexer_db
+  incidents_dbm = carriers.map(carrier => incident_dbm(mast.antennas, carrier, listener))
+  carriers_dbm = inputs_dbm(incidents_dbm, carriers, listener)
+  prove every at, carrier in carriers {
+    arrives_at(carriers_dbm[at], mast.antennas, carrier, listener)
+      and carriers_dbm[at] <= carrier.transmitter.power_dbm
+      and is_within_null_depths(carriers_dbm[at], mast.antennas, carrier, listener)
+  } by {
+    carrier_arrives(mast.antennas, carrier, listener, incidents_dbm[at], carriers_dbm[at])
   }
 
-  path_db = coupling.between(from, to, frequency).loss_db
-  proof less_loss_leaves_more(
-    power_dbm, path_db, from.null_depth_db, filter_db, receiver.rejection_db,
-  )
-  proof less_loss_leaves_more(
-    power_dbm, path_db, to.null_depth_db, filter_db, receiver.rejection_db,
-  )
-  power_dbm - path_db - filter_db
+  predictions = predict(frequencies, carriers_dbm, mast.max_order, listener.receiver)
+  Reception { listener, incidents_dbm, carriers_dbm, predictions }
 }
 
-// Rounding keeps two results in order.
-proof fn less_loss_leaves_more(dbm: Dbm, path: F64, depth: LossDb, filter: LossDb, most: LossDb) {
-  claim if 0.0 <= path <= depth and filter <= most { dbm - path - filter >= dbm - depth - most }
+// The carrier's level before the receiver's duplexer and filter. If they share an antenna, there's
+// no path between them.
+fn incident_dbm(antennas: [Antenna], carrier: Carrier, listener: Listener) -> F64 {
+  (from, to) = (antennas[carrier.antenna], antennas[listener.antenna])
+  power_dbm = carrier.transmitter.power_dbm
+  if carrier.antenna == listener.antenna { return power_dbm }
+  power_dbm - coupling.between(from, to, carrier.transmitter.frequency_hz).loss_db
+}
+
+// Each carrier's level at the receiver's mixer.
+fn inputs_dbm(
+  incidents_dbm: [F64],
+  carriers: [Carrier],
+  listener: Listener,
+) -> List<mixer.CarrierDbm> {
+  List.filled_by(carriers.size, at => input_dbm(incidents_dbm[at], carriers[at], listener))
+}
+
+fn input_dbm(incident: F64, carrier: Carrier, listener: Listener) -> mixer.CarrierDbm {
+  receiver = listener.receiver
+  if receiver.low_hz <= carrier.transmitter.frequency_hz <= receiver.high_hz { return incident }
+
+  filtered = incident - receiver.rejection_db
+  if carrier.antenna == listener.antenna { filtered - receiver.duplexer_db } else { filtered }
 }
 
 // Returns one receiver's list, as it's printed. `carriers_dbm` has a level for each frequency.
@@ -150,18 +154,20 @@ fn predict(
 
 // The levels that a reception's products would have if its receiver had this filter. Saturation
 // and carriers in the passband make each one fall at its own rate, so they're worked out afresh.
+// `shapes_db` has each product's shape, which no filter changes.
 pub fn levels_behind(
   rejection_db: LossDb,
-  mast: Site,
-  carriers: [Carrier],
   reception: Reception,
+  shapes_db: [F64],
+  carriers: [Carrier],
 ) -> List<F64> {
   receiver = Receiver { ..reception.listener.receiver, rejection_db }
   listener = Listener { ..reception.listener, receiver }
-  carriers_dbm = carriers.map(carrier => input_dbm(mast.antennas, carrier, listener))
-  reception.predictions.map(
-    listed => mixer.level(listed.product, carriers_dbm, receiver.intercept_dbm).dbm
-  )
+  carriers_dbm = inputs_dbm(reception.incidents_dbm, carriers, listener)
+  List.filled_by(reception.predictions.size, at => {
+    product = reception.predictions[at].product
+    mixer.level_with_shape(product, shapes_db[at], carriers_dbm, receiver.intercept_dbm).dbm
+  })
 }
 
 // Compares what a receiver is told, as `of` claims it, before and after its duplexer's figure is
@@ -217,7 +223,7 @@ pub spec fn listeners_on(antennas: [Antenna]) -> [Listener] {
 
 // Whether this is what its receiver should be told, given the site's carriers.
 pub spec fn is_right(reception: Reception, mast: Site, carriers: [Carrier]) -> Bool {
-  Reception { listener, carriers_dbm, predictions } = reception
+  Reception { listener, carriers_dbm, predictions, .. } = reception
   frequencies = carriers.map(carrier => carrier.transmitter.frequency_hz)
   has_right_products(predictions, frequencies, mast.max_order, listener.receiver)
     and is_strongest_first(predictions)

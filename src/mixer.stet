@@ -65,7 +65,21 @@ pub fn level(product: Product, carriers_dbm: [CarrierDbm], intercept_dbm: Dbm) -
   claim every term in product.terms { result.dbm <= carriers_dbm[term.signal] }
   claim result.dbm.is_finite()
 
-  formula = unsaturated_dbm(product, carriers_dbm, intercept_dbm)
+  level_with_shape(product, shape_db(product), carriers_dbm, intercept_dbm)
+}
+
+// This is for a caller that needs one product's level many times, since its shape is the slow part.
+pub fn level_with_shape(
+  product: Product,
+  shape: F64,
+  carriers_dbm: [CarrierDbm],
+  intercept_dbm: Dbm,
+) -> Level {
+  claim if identical(shape, form_db(product)) and shape.abs() <= 1e30 {
+    is_level_of(result, product, carriers_dbm, intercept_dbm) and result.dbm.is_finite()
+  }
+
+  formula = unshaped_dbm(product, carriers_dbm, intercept_dbm) + shape
   weakest = product.terms.map(term => carriers_dbm[term.signal]).min()
     else panic("a product above 0 Hz has a term")
   Level { dbm: min(formula, weakest), is_saturated: formula > weakest }
@@ -73,9 +87,9 @@ pub fn level(product: Product, carriers_dbm: [CarrierDbm], intercept_dbm: Dbm) -
 
 // Uses the intercept formula: each carrier adds its level once for each time that it takes part,
 // and two equal carriers at the intercept make a product at the intercept.
-fn unsaturated_dbm(product: Product, carriers_dbm: [CarrierDbm], intercept_dbm: Dbm) -> F64 {
+fn unshaped_dbm(product: Product, carriers_dbm: [CarrierDbm], intercept_dbm: Dbm) -> F64 {
   claim result.abs() <= 1e50
-  claim identical(result, formula_dbm(product, carriers_dbm, intercept_dbm))
+  claim identical(result + form_db(product), formula_dbm(product, carriers_dbm, intercept_dbm))
 
   var drive = 0.0
   for at, term in product.terms {
@@ -85,13 +99,13 @@ fn unsaturated_dbm(product: Product, carriers_dbm: [CarrierDbm], intercept_dbm: 
     drive += F64(term.coefficient.abs()) * carriers_dbm[term.signal]
   }
 
-  drive - F64(product.order - 1) * intercept_dbm + shape_db(product)
+  drive - F64(product.order - 1) * intercept_dbm
 }
 
 // How much stronger this product is than the two-carrier one of its order that defines the
 // intercept, such as 2A - B. It's the ratio of their multinomial coefficients, so A + B - C is 6 dB
 // up, and 3A is 9.5 dB down.
-fn shape_db(product: Product) -> F64 {
+pub fn shape_db(product: Product) -> F64 {
   claim result.abs() <= 1e30
   claim identical(result, form_db(product))
 

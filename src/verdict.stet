@@ -1,5 +1,6 @@
 // Judges what each receiver hears against its limit, and works out what would cure one that fails.
 import ./estimate { Carrier, Reception }
+import ./mixer
 import ./site { Dbm, InvalidSite, LossDb, Receiver, Site }
 import ./total { Total }
 
@@ -41,7 +42,7 @@ fn judge(mast: Site, carriers: [Carrier], reception: Reception) -> Verdict {
     receiver,
     limit_dbm,
     total: heard,
-    more_filter_db: least_cure_db(mast, carriers, reception, limit_dbm),
+    more_filter_db: least_cure_db(carriers, reception, limit_dbm),
     outages: outages_of(carriers, reception),
   }
 }
@@ -58,12 +59,13 @@ fn outages_of(carriers: [Carrier], reception: Reception) -> List<Outage> {
 }
 
 // How much more filter a failing receiver needs. More never raises its total, so this bisects.
-fn least_cure_db(mast: Site, carriers: [Carrier], reception: Reception, limit_dbm: Dbm) -> Int? {
+fn least_cure_db(carriers: [Carrier], reception: Reception, limit_dbm: Dbm) -> Int? {
+  shapes_db = reception.predictions.map(listed => mixer.shape_db(listed.product))
   var too_little = 0, enough = room_db(reception.listener.receiver.rejection_db)
-  if not is_cured_by(enough, mast, carriers, reception, limit_dbm) { return none }
+  if not is_cured_by(enough, reception, shapes_db, carriers, limit_dbm) { return none }
   while enough - too_little > 1 {
     middle = (too_little + enough) / 2
-    if is_cured_by(middle, mast, carriers, reception, limit_dbm) {
+    if is_cured_by(middle, reception, shapes_db, carriers, limit_dbm) {
       enough = middle
     } else {
       too_little = middle
@@ -75,13 +77,14 @@ fn least_cure_db(mast: Site, carriers: [Carrier], reception: Reception, limit_db
 
 fn is_cured_by(
   more_db: Int,
-  mast: Site,
-  carriers: [Carrier],
   reception: Reception,
+  shapes_db: [F64],
+  carriers: [Carrier],
   limit_dbm: Dbm,
 ) -> Bool {
   rejection_db = typed_sum(reception.listener.receiver.rejection_db, more_db)
-  total.of(estimate.levels_behind(rejection_db, mast, carriers, reception)).is_within(limit_dbm)
+  levels_dbm = estimate.levels_behind(rejection_db, reception, shapes_db, carriers)
+  total.of(levels_dbm).is_within(limit_dbm)
 }
 
 // The most whole dB that could be added to this figure, and leave it a LossDb.
