@@ -1,6 +1,7 @@
 #!/usr/bin/env python3
-"""Checks the built program's whole report, on many masts, against a plain model of README.md."""
+"""Checks the built program's report and verdicts, on many masts, against a plain model."""
 import collections
+import copy
 import itertools
 import json
 import math
@@ -8,6 +9,7 @@ import os
 import random
 import re
 import subprocess
+from decimal import Decimal
 
 # Peak gain, vertical and horizontal beamwidths, and front-to-back ratio.
 PATTERNS = {"dipole": (2.15, None, 360, 0), "collinear": (8.15, 16, 360, 0),
@@ -80,6 +82,18 @@ def small_site(rng, max_order):
             "rejection_db": rng.choice([0, 25]),
             "duplexer_db": rng.choice([0, 0, 80, 1000, rng.uniform(0, 100)])})
     return {"max_order": max_order, "antennas": antennas}
+
+
+def packed_site(rng):
+    """Returns a site whose receivers hear many transmitters' products, but seldom a carrier."""
+    site = dict(crowded_site(rng), max_order=3)
+    del site["antennas"][4:]
+    for antenna in site["antennas"]:
+        for transmitter in antenna["transmitters"]:
+            transmitter["frequency_hz"] = 150 * 10**6 + 25000 * rng.randrange(40)
+        hertz = 150 * 10**6 + 25000 * rng.randrange(40)
+        antenna["receivers"][0].update(low_hz=hertz, high_hz=hertz)
+    return site
 
 
 def rewritten(value, rng):
@@ -230,9 +244,11 @@ def check_ranking(listed):
             seen["tie"] += 1
 
 
-def run(site):
-    return subprocess.run([os.environ["PROGRAM"], "-"], check=True, capture_output=True, text=True,
-                          input=json.dumps(site)).stdout
+def run(site, options=(), exit_code=0):
+    done = subprocess.run([os.environ["PROGRAM"], *options, "-"], capture_output=True, text=True,
+                          input=json.dumps(site))
+    assert done.returncode == exit_code, (done.returncode, done.stderr)
+    return done.stdout
 
 
 def check(site, rng):
@@ -268,18 +284,96 @@ def check(site, rng):
              for formula, p in zip(formulas, listed)])
 
 
+def total_dbm(levels):
+    """Adds the milliwatts as decimals, which can be as small as any level needs."""
+    milliwatts = [Decimal(10 ** (level % 10 / 10)).scaleb(int(level // 10)) for level in levels]
+    return float(10 * Decimal(sum(milliwatts)).log10())
+
+
+def verdict_tables(site):
+    """Returns the rows of the verdicts, and each failing receiver's name and rows."""
+    def heard(signals, antenna, r):
+        return [p.level for p in products(signals, mixes_of(signals), antenna, r).values()]
+
+    def mixes_of(signals):
+        names = tuple(t["name"] for _, t in signals)
+        if names not in cache:
+            cache[names] = mixes(signals, site["max_order"])
+        return cache[names]
+
+    def shown(value):
+        return value if math.isfinite(value) else "-"
+
+    cache, verdicts, outages = {}, [], {}
+    signals = [(a, t) for a in site["antennas"] for t in a["transmitters"]]
+    for antenna, r in ((a, r) for a in site["antennas"] for r in a["receivers"]):
+        def passes_with(more):
+            deeper = dict(r, rejection_db=r["rejection_db"] + more)
+            return total_dbm(heard(signals, antenna, deeper)) <= limit
+
+        limit, levels = r.get("limit_dbm", site["limit_dbm"]), heard(signals, antenna, r)
+        total, most = total_dbm(levels), math.floor(1000 - r["rejection_db"])
+        more = next(filter(passes_with, range(most + 1))) if passes_with(most) else "no help"
+        verdicts.append([r["name"], str(len(levels)), shown(total), limit, shown(limit - total),
+                         str(more), "pass" if total <= limit else "fail"])
+        seen.update({"nothing heard": not levels, "a pass": bool(levels) and more == 0,
+                     "no help": more == "no help", "more filter": more not in (0, "no help")})
+        if total <= limit:
+            continue
+
+        rows = []
+        for off in signals:
+            left = heard([signal for signal in signals if signal is not off], antenna, r)
+            if len(left) < len(levels):
+                rest = total_dbm(left)
+                rows.append([off[1]["name"], str(len(left)), shown(rest),
+                             "pass" if rest <= limit else "fail"])
+        rows.sort(key=lambda row: (-math.inf if row[2] == "-" else round(row[2], 2), row[0]))
+        outages[r["name"]] = rows[:5]
+        seen.update({"over five rows": len(rows) > 5, "a bystander": len(rows) < len(signals),
+                     "cured by an outage": rows[0][3] == "pass"})
+
+    verdicts.sort(key=lambda row: (math.inf if row[4] == "-" else round(row[4], 2), row[0]))
+    return verdicts, [(row[0], outages[row[0]]) for row in verdicts if row[0] in outages]
+
+
+def check_verdicts(unlimited, rng):
+    site = dict(copy.deepcopy(unlimited), limit_dbm=rng.uniform(-130, -60))
+    for r in (r for a in site["antennas"] for r in a["receivers"]):
+        if rng.random() < 0.6:
+            r["limit_dbm"] = rng.uniform(-100, 70)
+    assert run(site) == run(unlimited), "limits changed the report"
+
+    verdicts, outages = verdict_tables(site)
+    exit_code = 4 if outages else 0
+    printed = run(site, ["--verdict"], exit_code)
+    assert run(rewritten(site, rng), ["--verdict"], exit_code) == printed
+    first, *sections = (part.splitlines() for part in printed.split("\n\n"))
+    check_section(first, f"Verdicts, up to order {site['max_order']}",
+                  "Receiver,Products,Total dBm,Limit dBm,Margin dB,More filter dB,Verdict", verdicts)
+    assert len(sections) == len(outages)
+    for section, (name, rows) in zip(sections, outages):
+        check_section(section, f"Receiver {name}, with one transmitter off",
+                      "Transmitter,Products,Total dBm,Verdict", rows)
+
+
 rng = random.Random(1)
 sites = [crowded_site(rng), wideband_site(rng)]
 sites += [small_site(rng, 1 + number % 9) for number in range(360)]
-for site in sites:
+
+# The model tries each filter and each outage from scratch, so it judges smaller sites.
+judged = [dict(crowded_site(rng), max_order=3)] + [packed_site(rng) for _ in range(40)]
+judged += [small_site(rng, 1 + number % 5) for number in range(200)]
+for checker, site in [(check, s) for s in sites] + [(check_verdicts, s) for s in judged]:
     try:
-        check(site, rng)
+        checker(site, rng)
     except Exception:
         print("This site failed:", json.dumps(site))
         raise
 
 cases = ["on the axis", "straight behind", "in a null", "on a null's edge", "null cap", "near field",
          "no loss", "carrier", "saturated", "tie", "on a band's edge", "order 9",
-         "behind a duplexer", "around a duplexer", "through a duplexer"]
+         "behind a duplexer", "around a duplexer", "through a duplexer", "nothing heard", "a pass",
+         "no help", "more filter", "over five rows", "a bystander", "cured by an outage"]
 assert all(seen[case] >= 10 for case in cases), f"the sites miss a case: {seen}"
-print(f"{seen['rows']} rows of {len(sites)} sites agree")
+print(f"{seen['rows']} rows of {len(sites) + len(judged)} sites agree")
