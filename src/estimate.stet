@@ -161,6 +161,10 @@ pub fn levels_behind(
   shapes_db: [F64],
   carriers: [Carrier],
 ) -> List<F64> {
+  proved require are_shapes_of(shapes_db, reception.predictions)
+
+  claim every dbm in result { dbm.is_finite() }
+
   receiver = Receiver { ..reception.listener.receiver, rejection_db }
   listener = Listener { ..reception.listener, receiver }
   carriers_dbm = inputs_dbm(reception.incidents_dbm, carriers, listener)
@@ -219,6 +223,11 @@ pub spec fn listeners_on(antennas: [Antenna]) -> [Listener] {
   last = antennas.last() else return []
   at = antennas.size - 1
   listeners_on(antennas[..at]) + last.receivers.map(receiver => Listener { receiver, antenna: at })
+}
+
+pub spec fn are_shapes_of(shapes_db: [F64], predictions: [Prediction]) -> Bool {
+  shapes_db.size == predictions.size
+    and every at, listed in predictions { mixer.is_shape_of(shapes_db[at], listed.product) }
 }
 
 // Whether this is what its receiver should be told, given the site's carriers.

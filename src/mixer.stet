@@ -39,6 +39,10 @@ spec fn formula_dbm(product: Product, carriers_dbm: [CarrierDbm], intercept_dbm:
   drive_of(product.terms, carriers_dbm) - F64(product.order - 1) * intercept_dbm + form_db(product)
 }
 
+pub spec fn is_shape_of(shape: F64, product: Product) -> Bool {
+  identical(shape, form_db(product)) and shape.abs() <= 1e30
+}
+
 spec fn form_db(product: Product) -> F64 {
   order = product.order
   orderings_db(order / 2) + orderings_db(order - order / 2) - repeats_db(product.terms)
@@ -75,7 +79,7 @@ pub fn level_with_shape(
   carriers_dbm: [CarrierDbm],
   intercept_dbm: Dbm,
 ) -> Level {
-  claim if identical(shape, form_db(product)) and shape.abs() <= 1e30 {
+  claim if is_shape_of(shape, product) {
     is_level_of(result, product, carriers_dbm, intercept_dbm) and result.dbm.is_finite()
   }
 

@@ -1,8 +1,9 @@
 // Judges what each receiver hears against its limit, and works out what would cure one that fails.
-import ./estimate { Carrier, Reception }
+import ./estimate { Carrier, Reception, is_right }
 import ./mixer
+import ./products
 import ./site { Dbm, InvalidSite, LossDb, Receiver, Site }
-import ./total { Total }
+import ./total { Total, is_total_of, levels_of, levels_without }
 
 pub data Verdict {
   receiver: Receiver,
@@ -19,6 +20,24 @@ pub fn Verdict.passes(self) -> Bool { @total.is_within(@limit_dbm) }
 
 // Returns a verdict for each receiver, in order of name.
 pub fn of(mast: Site) -> List<Verdict> {
+  claim succeeds
+    == (mast.limit_dbm is not none
+      or estimate.listeners_on(mast.antennas).all(each => each.receiver.limit_dbm is not none))
+  claim if succeeds and estimate.of(mast) returns found {
+    result.size == found.receptions.size and every at, reception in found.receptions {
+      is_verdict_on(result[at], reception, mast, found.carriers)
+    }
+  }
+
+  // The harm, stated without the total: a pass that hides a product above the limit.
+  claim if succeeds and estimate.of(mast) returns found {
+    every at, judged in result {
+      if judged.passes() {
+        every listed in found.receptions[at].predictions { listed.level.dbm <= judged.limit_dbm }
+      }
+    }
+  }
+
   // The estimate can take minutes, so a missing limit is refused first.
   for listener in estimate.all_listeners(mast.antennas) { _ = limit_of(listener.receiver, mast) }
 
@@ -33,6 +52,15 @@ fn limit_of(receiver: Receiver, mast: Site) -> Dbm {
 }
 
 fn judge(mast: Site, carriers: [Carrier], reception: Reception) -> Verdict {
+  proved require is_right(reception, mast, carriers)
+
+  claim succeeds
+    == (mast.limit_dbm is not none or reception.listener.receiver.limit_dbm is not none)
+  claim if succeeds { is_verdict_on(result, reception, mast, carriers) }
+  claim if succeeds {
+    every listed in reception.predictions { listed.level.dbm <= result.total.dbm }
+  }
+
   receiver = reception.listener.receiver
   limit_dbm = limit_of(receiver, mast)
   heard = total.of_listed(reception.predictions)
@@ -48,8 +76,18 @@ fn judge(mast: Site, carriers: [Carrier], reception: Reception) -> Verdict {
 }
 
 fn outages_of(carriers: [Carrier], reception: Reception) -> List<Outage> {
+  proved require estimate.is_strongest_first(reception.predictions)
+  proved require every listed in reception.predictions {
+    listed.level.dbm.is_finite() and products.is_canonical(listed.product.terms, carriers.size)
+  }
+
+  claim are_outages_of(result, reception, carriers)
+
   var outages = List<Outage>()
   for signal, left in total.without_each(reception.predictions, carriers.size) {
+    invariant are_outages_of(outages, reception, carriers[..signal])
+
+    prove (left.count < reception.predictions.size) == takes_part(signal, reception)
     if left.count < reception.predictions.size {
       outages.push(Outage { transmitter: carriers[signal].transmitter.name, total: left })
     }
@@ -82,6 +120,8 @@ fn is_cured_by(
   carriers: [Carrier],
   limit_dbm: Dbm,
 ) -> Bool {
+  proved require estimate.are_shapes_of(shapes_db, reception.predictions)
+
   rejection_db = typed_sum(reception.listener.receiver.rejection_db, more_db)
   levels_dbm = estimate.levels_behind(rejection_db, reception, shapes_db, carriers)
   total.of(levels_dbm).is_within(limit_dbm)
@@ -97,4 +137,39 @@ fn room_db(rejection_db: LossDb) -> Int {
 fn typed_sum(rejection_db: LossDb, more_db: Int) -> LossDb {
   fraction = rejection_db.without_exponent().cut('.').1 else "0"
   "{rejection_db.floor() + F64(more_db)}.{fraction}".to_float() else panic("it's a number")
+}
+
+// The rest of this file defines the words that the claims use.
+
+pub spec fn is_verdict_on(
+  judged: Verdict,
+  reception: Reception,
+  mast: Site,
+  carriers: [Carrier],
+) -> Bool {
+  receiver = reception.listener.receiver
+  identical(judged.receiver, receiver)
+    and (if receiver.limit_dbm is none { mast.limit_dbm } else { receiver.limit_dbm })
+      == judged.limit_dbm
+    and is_total_of(judged.total, levels_of(reception.predictions))
+    and judged.passes() == not (judged.total.dbm > judged.limit_dbm)
+    and if judged.passes() {
+      judged.more_filter_db == 0 and judged.outages.is_empty()
+    } else {
+      are_outages_of(judged.outages, reception, carriers)
+    }
+}
+
+// Whether these are for just the transmitters in the products, each with the total of the rest.
+spec fn are_outages_of(outages: [Outage], reception: Reception, carriers: [Carrier]) -> Bool {
+  signals = range_list(0, carriers.size).filter(signal => takes_part(signal, reception))
+  outages.size == signals.size and every at, signal in signals {
+    carriers.get(signal) is some(carrier)
+      and outages[at].transmitter == carrier.transmitter.name
+      and is_total_of(outages[at].total, levels_without(reception.predictions, signal))
+  }
+}
+
+spec fn takes_part(signal: Int, reception: Reception) -> Bool {
+  reception.predictions.any(listed => listed.product.terms.any(term => term.signal == signal))
 }
