@@ -164,14 +164,29 @@ pub fn levels_behind(
   proved require are_shapes_of(shapes_db, reception.predictions)
 
   claim every dbm in result { dbm.is_finite() }
+  claim every rerun: Rerun {
+    if is_rerun(rerun, reception, carriers, rejection_db) {
+      has_levels(rerun.now, reception, result)
+    }
+  }
 
   receiver = Receiver { ..reception.listener.receiver, rejection_db }
   listener = Listener { ..reception.listener, receiver }
   carriers_dbm = inputs_dbm(reception.incidents_dbm, carriers, listener)
-  List.filled_by(reception.predictions.size, at => {
+  levels = List.filled_by(reception.predictions.size, at => {
     product = reception.predictions[at].product
-    mixer.level_with_shape(product, shapes_db[at], carriers_dbm, receiver.intercept_dbm).dbm
+    mixer.level_with_shape(product, shapes_db[at], carriers_dbm, receiver.intercept_dbm)
   })
+
+  prove every rerun: Rerun {
+    if is_rerun(rerun, reception, carriers, rejection_db) {
+      has_levels(rerun.now, reception, levels.map(level => level.dbm))
+    }
+  } by {
+    levels_come_true(rerun, reception, carriers, carriers_dbm, levels)
+  }
+
+  levels.map(level => level.dbm)
 }
 
 // Compares what a receiver is told, as `of` claims it, before and after its duplexer's figure is
@@ -232,10 +247,14 @@ pub spec fn are_shapes_of(shapes_db: [F64], predictions: [Prediction]) -> Bool {
 
 // Whether this is what its receiver should be told, given the site's carriers.
 pub spec fn is_right(reception: Reception, mast: Site, carriers: [Carrier]) -> Bool {
-  Reception { listener, carriers_dbm, predictions, .. } = reception
+  Reception { listener, incidents_dbm, carriers_dbm, predictions } = reception
   frequencies = carriers.map(carrier => carrier.transmitter.frequency_hz)
   has_right_products(predictions, frequencies, mast.max_order, listener.receiver)
     and is_strongest_first(predictions)
+    and incidents_dbm.size == carriers.size
+    and every at, carrier in carriers {
+      is_incident(incidents_dbm[at], mast.antennas, carrier, listener)
+    }
     and carriers_dbm.size == carriers.size
     and every at, carrier in carriers {
       arrives_at(carriers_dbm[at], mast.antennas, carrier, listener)
@@ -283,6 +302,15 @@ spec fn may_precede(a: Prediction, b: Prediction) -> Bool {
   if a.level.dbm != b.level.dbm { return a.level.dbm > b.level.dbm }
   if a.product.order != b.product.order { return a.product.order < b.product.order }
   a.product.frequency_hz <= b.product.frequency_hz
+}
+
+// Whether `dbm` is the carrier's power, less the capped loss of any path.
+spec fn is_incident(dbm: F64, antennas: [Antenna], carrier: Carrier, listener: Listener) -> Bool {
+  from = antennas.get(carrier.antenna) else return false
+  to = antennas.get(listener.antenna) else return false
+  sent = carrier.transmitter
+  if carrier.antenna == listener.antenna { return dbm == sent.power_dbm }
+  dbm == sent.power_dbm - coupling.between(from, to, sent.frequency_hz).loss_db
 }
 
 // Whether `dbm` is the carrier's power, less what the filter takes off, and less the duplexer's
@@ -344,6 +372,43 @@ spec fn is_duplexer_raised(was: Listener, now: Listener) -> Bool {
   now.antenna == was.antenna
     and now.receiver.duplexer_db >= was.receiver.duplexer_db
     and identical(Receiver { ..was.receiver, duplexer_db: now.receiver.duplexer_db }, now.receiver)
+}
+
+// A site before and after its receivers are changed, and what one of them is told afterward.
+pub spec data Rerun { before: Site, after: Site, now: Reception }
+
+// Whether the receiver of `was` is given this filter, and both receptions are as `of` claims. The
+// other receivers may change in any way.
+pub spec fn is_rerun(
+  rerun: Rerun,
+  was: Reception,
+  carriers: [Carrier],
+  rejection_db: LossDb,
+) -> Bool {
+  is_right(was, rerun.before, carriers)
+    and is_right(rerun.now, rerun.after, carriers)
+    and is_same_but_for_receivers(rerun.before, rerun.after)
+    and is_refiltered(was.listener, rerun.now.listener, rejection_db)
+}
+
+// Whether `now` differs from `was` only in having this filter.
+spec fn is_refiltered(was: Listener, now: Listener, rejection_db: LossDb) -> Bool {
+  identical(Listener { ..was, receiver: Receiver { ..was.receiver, rejection_db } }, now)
+}
+
+// Whether `now` has just the products of `was`, and gives them these levels.
+pub spec fn has_levels(now: Reception, was: Reception, levels_dbm: [F64]) -> Bool {
+  is_permutation(products_of(was.predictions), products_of(now.predictions))
+    and levels_dbm.size == was.predictions.size
+    and every at, listed in was.predictions {
+      every again in now.predictions {
+        if again.product == listed.product { again.level.dbm == levels_dbm[at] }
+      }
+    }
+}
+
+pub spec fn products_of(predictions: [Prediction]) -> [Product] {
+  predictions.map(listed => listed.product)
 }
 
 spec fn lists_all_of(reception: Reception, other: Reception) -> Bool {

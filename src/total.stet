@@ -96,12 +96,13 @@ fn involves(listed: Prediction, signal: Int) -> Bool {
 
 // A power is counted in 2^-62 parts of the strongest product's. In milliwatts, the weakest levels
 // would all be 0. And whole numbers add exactly, so their order can't change a total.
-const whole_share = F64(1 << 62)
+const whole_share = 1 << 62
 
 fn share(dbm: F64, strongest_dbm: F64) -> i128 {
   claim result == share_of(dbm, strongest_dbm)
 
-  (10.0.pow((dbm - strongest_dbm) / 10.0) * whole_share).round().to_int()
+  if dbm == strongest_dbm { return whole_share }
+  (10.0.pow((dbm - strongest_dbm) / 10.0) * F64(whole_share)).round().to_int()
     else panic("no level is above the strongest")
 }
 
@@ -110,7 +111,7 @@ fn from_shares(count: Int, shares: i128, strongest_dbm: F64) -> Total {
   claim if strongest_dbm.is_finite() { strongest_dbm <= result.dbm }
 
   if count == 1 { return Total { count, dbm: strongest_dbm } }
-  dbm = strongest_dbm + 10.0 * (F64(shares) / whole_share).log10()
+  dbm = strongest_dbm + 10.0 * (F64(shares) / F64(whole_share)).log10()
 
   // However weak the others are, rounding mustn't lose them. If the strongest is exactly at a
   // limit, they put the total over it.
@@ -131,7 +132,7 @@ pub spec fn is_total_of(found: Total, levels_dbm: [F64]) -> Bool {
 spec fn sum_dbm(count: Int, shares: Int, top: F64) -> F64 {
   if count == 1 { return top }
   max(
-    top + 10.0 * (F64(i128.of(shares) else 0) / whole_share).log10(),
+    top + 10.0 * (F64(i128.of(shares) else 0) / F64(whole_share)).log10(),
     top.nextafter(F64.infinity()),
   )
 }
@@ -139,7 +140,8 @@ spec fn sum_dbm(count: Int, shares: Int, top: F64) -> F64 {
 spec fn shares_of(levels_dbm: [F64], top: F64) -> Int { levels_dbm.sum(dbm => share_of(dbm, top)) }
 
 spec fn share_of(dbm: F64, top: F64) -> Int {
-  (10.0.pow((dbm - top) / 10.0) * whole_share).round().to_int() else 0
+  if dbm == top { return whole_share }
+  (10.0.pow((dbm - top) / 10.0) * F64(whole_share)).round().to_int() else 0
 }
 
 pub spec fn levels_of(predictions: [Prediction]) -> [F64] {

@@ -1,9 +1,11 @@
 // Judges what each receiver hears against its limit, and works out what would cure one that fails.
-import ./estimate { Carrier, Reception, is_right }
+import ./estimate { Carrier, Reception, Rerun, is_rerun, is_right }
 import ./mixer
 import ./products
 import ./site { Dbm, InvalidSite, LossDb, Receiver, Site }
 import ./total { Total, is_total_of, levels_of, levels_without }
+
+part proofs/verdict
 
 pub data Verdict {
   receiver: Receiver,
@@ -26,6 +28,9 @@ pub fn of(mast: Site) -> List<Verdict> {
   claim if succeeds and estimate.of(mast) returns found {
     result.size == found.receptions.size and every at, reception in found.receptions {
       is_verdict_on(result[at], reception, mast, found.carriers)
+        and (result[at].passes()
+          or result[at].more_filter_db
+            == least_cure_db(found.carriers, reception, result[at].limit_dbm))
     }
   }
 
@@ -57,6 +62,10 @@ fn judge(mast: Site, carriers: [Carrier], reception: Reception) -> Verdict {
   claim succeeds
     == (mast.limit_dbm is not none or reception.listener.receiver.limit_dbm is not none)
   claim if succeeds { is_verdict_on(result, reception, mast, carriers) }
+  claim if succeeds and not result.passes() {
+    result.more_filter_db == least_cure_db(carriers, reception, result.limit_dbm)
+  }
+
   claim if succeeds {
     every listed in reception.predictions { listed.level.dbm <= result.total.dbm }
   }
@@ -98,10 +107,17 @@ fn outages_of(carriers: [Carrier], reception: Reception) -> List<Outage> {
 
 // How much more filter a failing receiver needs. More never raises its total, so this bisects.
 fn least_cure_db(carriers: [Carrier], reception: Reception, limit_dbm: Dbm) -> Int? {
+  claim is_cure(result, reception, carriers, limit_dbm)
+
   shapes_db = reception.predictions.map(listed => mixer.shape_db(listed.product))
   var too_little = 0, enough = room_db(reception.listener.receiver.rejection_db)
   if not is_cured_by(enough, reception, shapes_db, carriers, limit_dbm) { return none }
   while enough - too_little > 1 {
+    invariant 0 <= too_little <= enough <= room_db(reception.listener.receiver.rejection_db)
+    invariant reruns_as(true, enough, reception, carriers, limit_dbm)
+    invariant too_little == 0
+      or (too_little < enough and reruns_as(false, too_little, reception, carriers, limit_dbm))
+
     middle = (too_little + enough) / 2
     if is_cured_by(middle, reception, shapes_db, carriers, limit_dbm) {
       enough = middle
@@ -110,6 +126,7 @@ fn least_cure_db(carriers: [Carrier], reception: Reception, limit_dbm: Dbm) -> I
     }
   }
 
+  proof bracket_is_cure(too_little, enough, reception, carriers, limit_dbm)
   enough
 }
 
@@ -122,14 +139,28 @@ fn is_cured_by(
 ) -> Bool {
   proved require estimate.are_shapes_of(shapes_db, reception.predictions)
 
+  claim reruns_as(result, more_db, reception, carriers, limit_dbm)
+
   rejection_db = typed_sum(reception.listener.receiver.rejection_db, more_db)
   levels_dbm = estimate.levels_behind(rejection_db, reception, shapes_db, carriers)
-  total.of(levels_dbm).is_within(limit_dbm)
+  foretold = total.of(levels_dbm)
+  prove every rerun: Rerun {
+    every heard: Total {
+      if is_rerun(rerun, reception, carriers, rejection_db)
+          and is_total_of(heard, levels_of(rerun.now.predictions)) {
+        heard.dbm == foretold.dbm
+      }
+    }
+  } by {
+    total.totals_agree(rerun.now, reception, levels_dbm, foretold, heard)
+  }
+
+  foretold.is_within(limit_dbm)
 }
 
 // The most whole dB that could be added to this figure, and leave it a LossDb.
 fn room_db(rejection_db: LossDb) -> Int {
-  (1000.0 - rejection_db.ceil()).to_int() else panic("a loss is finite")
+  1000 - (rejection_db.ceil().to_int(0, 1000) else panic("it's a LossDb"))
 }
 
 // Adds in decimal, as the engineer will. In binary, 10.01 + 6 is less than 16.01, and that's enough
@@ -158,6 +189,38 @@ pub spec fn is_verdict_on(
     } else {
       are_outages_of(judged.outages, reception, carriers)
     }
+}
+
+// Whether a failing receiver passes with this much more filter, and fails with 1 dB less. If
+// there's no figure, it has to fail with all that its `rejection_db` has room for.
+spec fn is_cure(more_db: Int?, was: Reception, carriers: [Carrier], limit_dbm: Dbm) -> Bool {
+  opaque
+  used_db = was.listener.receiver.rejection_db.ceil().to_int(0, 1000) else return false
+  db = more_db else return reruns_as(false, 1000 - used_db, was, carriers, limit_dbm)
+  0 <= db <= 1000 - used_db
+    and reruns_as(true, db, was, carriers, limit_dbm)
+    and (db <= 1 or reruns_as(false, db - 1, was, carriers, limit_dbm))
+}
+
+// Whether the receiver gets this verdict once the site gives it this much more filter.
+spec fn reruns_as(
+  passes: Bool,
+  more_db: Int,
+  was: Reception,
+  carriers: [Carrier],
+  limit_dbm: Dbm,
+) -> Bool {
+  opaque
+  if not (typed_sum(was.listener.receiver.rejection_db, more_db) returns _) { return false }
+  rejection_db = typed_sum(was.listener.receiver.rejection_db, more_db)
+  every rerun: Rerun {
+    every heard: Total {
+      if is_rerun(rerun, was, carriers, rejection_db)
+          and is_total_of(heard, levels_of(rerun.now.predictions)) {
+        (heard.dbm <= limit_dbm) == passes
+      }
+    }
+  }
 }
 
 // Whether these are for just the transmitters in the products, each with the total of the rest.

@@ -70,3 +70,157 @@ proof fn more_loss_leaves_less(dbm: Dbm, filter: LossDb, low: LossDb, high: Loss
 proof fn coefficients_are_within_order(terms: [products.Term]) {
   claim every term in terms { term.coefficient.abs() <= products.order_of(terms) }
 }
+
+// The levels that are worked out from the old incident levels are the ones that a rerun gives.
+proof fn levels_come_true(
+  rerun: Rerun,
+  was: Reception,
+  carriers: [Carrier],
+  inputs: [mixer.CarrierDbm],
+  levels: [mixer.Level],
+) {
+  require is_rerun(rerun, was, carriers, rerun.now.listener.receiver.rejection_db)
+  require inputs.size == carriers.size, levels.size == was.predictions.size
+  require every at, carrier in carriers {
+    input_dbm(was.incidents_dbm[at], carrier, rerun.now.listener) returns _
+      and input_dbm(was.incidents_dbm[at], carrier, rerun.now.listener) == inputs[at]
+  }
+
+  require every at, listed in was.predictions {
+    mixer.is_level_of(levels[at], listed.product, inputs, was.listener.receiver.intercept_dbm)
+  }
+
+  claim has_levels(rerun.now, was, levels.map(level => level.dbm))
+
+  Rerun { before, after, now } = rerun
+  receiver = was.listener.receiver
+  frequencies = carriers.map(carrier => carrier.transmitter.frequency_hz)
+  same_products(
+    was.predictions, now.predictions, frequencies, before.max_order, receiver,
+    now.listener.receiver,
+  )
+  prove every at, carrier in carriers { inputs[at] == now.carriers_dbm[at] } by {
+    input_comes_true(
+      before,
+      was.listener,
+      after,
+      now.listener,
+      carrier,
+      was.incidents_dbm[at],
+      now.carriers_dbm[at],
+    )
+  }
+
+  prove every at, listed in was.predictions {
+    every again in now.predictions {
+      if again.product == listed.product { again.level.dbm == levels[at].dbm }
+    }
+  } by {
+    if again.product == listed.product {
+      level_comes_true(
+        listed.product,
+        receiver.intercept_dbm,
+        inputs,
+        levels[at],
+        now.carriers_dbm,
+        again.level,
+      )
+    }
+  }
+}
+
+proof fn level_comes_true(
+  product: Product,
+  intercept_dbm: Dbm,
+  these: [mixer.CarrierDbm],
+  foretold: mixer.Level,
+  those: [mixer.CarrierDbm],
+  heard: mixer.Level,
+) {
+  require products.order_of(product.terms) <= 1000
+  require these.size == those.size, every at, dbm in these { dbm == those[at] }
+  require mixer.is_level_of(foretold, product, these, intercept_dbm)
+  require mixer.is_level_of(heard, product, those, intercept_dbm)
+
+  claim foretold.dbm == heard.dbm
+
+  coefficients_are_within_order(product.terms)
+  mixer.follows_its_carriers(product, intercept_dbm, these, foretold, those, heard)
+  mixer.follows_its_carriers(product, intercept_dbm, those, heard, these, foretold)
+}
+
+proof fn input_comes_true(
+  before: Site,
+  was: Listener,
+  after: Site,
+  now: Listener,
+  carrier: Carrier,
+  incident: F64,
+  dbm: F64,
+) {
+  require is_same_but_for_receivers(before, after), was.antenna == now.antenna
+  require is_incident(incident, before.antennas, carrier, was)
+  require arrives_at(dbm, after.antennas, carrier, now)
+
+  claim if input_dbm(incident, carrier, now) returns input { input == dbm }
+
+  if carrier.antenna != now.antenna {
+    hertz = carrier.transmitter.frequency_hz
+    prove identical(
+      coupling.between(before.antennas[carrier.antenna], before.antennas[was.antenna], hertz),
+      coupling.between(after.antennas[carrier.antenna], after.antennas[now.antenna], hertz),
+    )
+  }
+
+  prove is_incident(incident, after.antennas, carrier, now)
+  (sent, receiver) = (carrier.transmitter, now.receiver)
+  if carrier.antenna == now.antenna {
+    equals_stay_equal(incident, sent.power_dbm, receiver.rejection_db, receiver.duplexer_db)
+  } else {
+    (from, to) = (after.antennas[carrier.antenna], after.antennas[now.antenna])
+    path_db = coupling.between(from, to, sent.frequency_hz).loss_db
+    equals_stay_equal(incident, sent.power_dbm - path_db, receiver.rejection_db, 0.0)
+  }
+}
+
+proof fn equals_stay_equal(a: F64, b: F64, filter: LossDb, duplexer: LossDb) {
+  require a == b
+
+  claim a == b - 0.0 and a - filter == b - filter and a - filter - duplexer == b - filter - duplexer
+}
+
+proof fn same_products(
+  these: [Prediction],
+  those: [Prediction],
+  frequencies: [Hertz],
+  max_order: Int,
+  was: Receiver,
+  now: Receiver,
+) {
+  require has_right_products(these, frequencies, max_order, was)
+  require has_right_products(those, frequencies, max_order, now)
+  require was.low_hz == now.low_hz, was.high_hz == now.high_hz
+
+  claim is_permutation(products_of(these), products_of(those))
+
+  prove every listed in these {
+    any again in those { again.product == listed.product }
+  }
+
+  prove every listed in those {
+    any again in these { again.product == listed.product }
+  }
+
+  same_members(products_of(these), products_of(those))
+}
+
+proof fn same_members(a: [Product], b: [Product]) {
+  require a.all_distinct(product => product), b.all_distinct(product => product)
+  require a.all(product => b.has(product)), b.all(product => a.has(product))
+
+  claim is_permutation(a, b)
+
+  if a.last() is some(last) and b.find(last) is some(at) {
+    same_members(a[..a.size - 1], b.without(at))
+  }
+}

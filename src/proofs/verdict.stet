@@ -1,0 +1,19 @@
+// The lemma behind `least_cure_db`.
+part of verdict
+
+proof fn bracket_is_cure(
+  too_little: Int,
+  enough: Int,
+  was: Reception,
+  carriers: [Carrier],
+  limit_dbm: Dbm,
+) {
+  require 0 <= too_little <= enough <= too_little + 1
+  require was.listener.receiver.rejection_db.ceil().to_int(0, 1000) is some(used_db)
+    and enough <= 1000 - used_db
+  require reruns_as(true, enough, was, carriers, limit_dbm)
+  require too_little == 0
+    or (too_little < enough and reruns_as(false, too_little, was, carriers, limit_dbm))
+
+  claim is_cure(enough, was, carriers, limit_dbm)
+}
