@@ -46,7 +46,6 @@ pub fn without_each(predictions: [Prediction], signal_count: Size) -> List<Total
   var own_counts = List.filled(signal_count, 0), own_shares = List.filled(signal_count, i128(0))
   for at, listed in predictions {
     invariant shares == shares_of(levels_of(predictions[..at]), strongest.level.dbm)
-    invariant own_counts.size == signal_count and own_shares.size == signal_count
     invariant every signal in 0..signal_count {
       at - own_counts[signal] == levels_without(predictions[..at], signal).size
         and shares - own_shares[signal]
@@ -59,7 +58,6 @@ pub fn without_each(predictions: [Prediction], signal_count: Size) -> List<Total
     spec shares_before = own_shares
     proof signals_differ(listed.product.terms, signal_count)
     for done, term in listed.product.terms {
-      invariant own_counts.size == signal_count and own_shares.size == signal_count
       invariant every signal in 0..signal_count {
         if listed.product.terms[..done].any(each => each.signal == signal) {
           own_counts[signal] == counts_before[signal] + 1

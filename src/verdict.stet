@@ -94,8 +94,6 @@ fn outages_of(carriers: [Carrier], reception: Reception) -> List<Outage> {
 
   var outages = List<Outage>()
   for signal, left in total.without_each(reception.predictions, carriers.size) {
-    invariant are_outages_of(outages, reception, carriers[..signal])
-
     prove (left.count < reception.predictions.size) == takes_part(signal, reception)
     if left.count < reception.predictions.size {
       outages.push(Outage { transmitter: carriers[signal].transmitter.name, total: left })
@@ -113,7 +111,6 @@ fn least_cure_db(carriers: [Carrier], reception: Reception, limit_dbm: Dbm) -> I
   var too_little = 0, enough = room_db(reception.listener.receiver.rejection_db)
   if not is_cured_by(enough, reception, shapes_db, carriers, limit_dbm) { return none }
   while enough - too_little > 1 {
-    invariant 0 <= too_little <= enough <= room_db(reception.listener.receiver.rejection_db)
     invariant reruns_as(true, enough, reception, carriers, limit_dbm)
     invariant too_little == 0
       or (too_little < enough and reruns_as(false, too_little, reception, carriers, limit_dbm))

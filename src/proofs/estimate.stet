@@ -144,7 +144,6 @@ proof fn level_comes_true(
 
   claim foretold.dbm == heard.dbm
 
-  coefficients_are_within_order(product.terms)
   mixer.follows_its_carriers(product, intercept_dbm, these, foretold, those, heard)
   mixer.follows_its_carriers(product, intercept_dbm, those, heard, these, foretold)
 }
@@ -172,7 +171,6 @@ proof fn input_comes_true(
     )
   }
 
-  prove is_incident(incident, after.antennas, carrier, now)
   (sent, receiver) = (carrier.transmitter, now.receiver)
   if carrier.antenna == now.antenna {
     equals_stay_equal(incident, sent.power_dbm, receiver.rejection_db, receiver.duplexer_db)
@@ -202,14 +200,6 @@ proof fn same_products(
   require was.low_hz == now.low_hz, was.high_hz == now.high_hz
 
   claim is_permutation(products_of(these), products_of(those))
-
-  prove every listed in these {
-    any again in those { again.product == listed.product }
-  }
-
-  prove every listed in those {
-    any again in these { again.product == listed.product }
-  }
 
   same_members(products_of(these), products_of(those))
 }

@@ -47,9 +47,6 @@ pub proof fn totals_agree(
   prove these.size == those.size
   prove every at, product in these { level_in(now.predictions, product) == levels_dbm[at] }
   prove every at, product in those { level_in(now.predictions, product) == heard_dbm[at] }
-  prove every dbm in levels_dbm {
-    any other in heard_dbm { other == dbm }
-  }
 
   prove every dbm in heard_dbm {
     any other in levels_dbm { other == dbm }
