@@ -1,7 +1,8 @@
 # mastmix
 
 Estimates the coupling loss between the antennas on a mast, and lists the intermodulation products
-that land in each receiver, with their predicted levels.
+that land in each receiver, with their predicted levels. With `--verdict`, it says whether each
+receiver will work, and what would cure one that won't.
 
     stet build                        # writes tmp/main
     tmp/main examples/hilltop.json    # or - for standard input
@@ -15,14 +16,49 @@ each transmitter to every other antenna, and then each receiver's products, stro
     154.000000      3    -104.99  pager + roads - police
 
 It exits with 0 whether or not any product lands, 1 for a mistake in the site, 2 for a wrong command
-line or a file that can't be read, and 3 if output was lost. A closed pipe, as with `| head`, ends it
-quietly with 141.
+line or a file that can't be read, 3 if output was lost, and 4 if a receiver fails `--verdict`. A
+closed pipe, as with `| head`, ends it quietly with 141.
+
+## Verdicts
+Give each receiver a `limit_dbm`, or put one at the top of the site for all that have none. Then
+`tmp/main --verdict examples/repeater.json` prints this in place of the report:
+
+    Verdicts, up to order 3
+    Receiver  Products  Total dBm  Limit dBm  Margin dB  More filter dB  Verdict
+    fire-rx          3       2.00    -119.00    -121.00              41  fail
+
+    Receiver fire-rx, with one transmitter off
+    Transmitter  Products  Total dBm  Verdict
+    bus                 1     -40.97  fail
+    roads               1      -1.05  fail
+    taxi                1      -0.97  fail
+    fire-tx             2       2.00  fail
+
+The total is the sum of the powers of all that the report lists for the receiver, which fails if
+that's above its limit. The worst margin is first. **More filter** is the least whole number to add
+to its `rejection_db` to make it pass, or `no help` if nothing that keeps that within 1,000 would do,
+as with a strong carrier in the passband. Each receiver that fails then has a table of what would be
+left with one transmitter off, for the five that would help most.
+
+**A pass covers only the listed products,** which are made in the receiver's front end, up to
+`max_order`. It doesn't cover mixing in a transmitter or in corroded metal, transmitter noise, or
+blocking by a strong carrier. Any of those can spoil a receiver that passes.
+
+**To get a limit from a data sheet:**
+1. Take the receiver's *sensitivity* in dBm, such as the one for 12 dB SINAD or 5% bit errors. If
+   it's in µV into 50 Ω, that's 20·log₁₀(µV) − 107, so 0.25 µV is −119 dBm.
+2. Take off the size of its *co-channel rejection*, or the carrier-to-interference ratio that it
+   needs, whatever sign that's printed with. 8 dB leaves −127 dBm, which is about its own noise.
+3. Interference at that level costs about 3 dB of sensitivity. To lose only 1 dB, take off 6 dB
+   more, and enter −133.
+
+The limit is compared with levels after the duplexer and the filter, at the receiver's own input.
 
 ## The site file
-It's JSON, like [examples/hilltop.json](examples/hilltop.json), with `max_order` (1 to 1,000) and a
-list of `antennas`. A field with no default is required, and an unknown one is refused. Write
-`max_order`, `frequency_hz`, `low_hz` and `high_hz` in digits alone, with no point or exponent:
-`460100000`, and not `460.1e6`.
+It's JSON, like [examples/hilltop.json](examples/hilltop.json), with `max_order` (1 to 1,000), a
+list of `antennas`, and an optional `limit_dbm`. A field with no default is required, and an unknown
+one is refused. Write `max_order`, `frequency_hz`, `low_hz` and `high_hz` in digits alone, with no
+point or exponent: `460100000`, and not `460.1e6`.
 
 | Antenna | Meaning | Default |
 |-|-|-|
@@ -49,6 +85,7 @@ list of `antennas`. A field with no default is required, and an unknown one is r
 | `intercept_dbm` | The front end's input intercept point, used for every order | 20 |
 | `rejection_db` | What its filter takes off each carrier outside the passband, from any antenna | 0 |
 | `duplexer_db` | What such a carrier also loses if it's sent from this antenna, 0 to 1,000 | 0 |
+| `limit_dbm` | The most interference it can bear, -1,000 to 1,000. Only `--verdict` needs one | the site's |
 
 **Which figure goes where.** Enter each as a positive number.
 - `duplexer_db` is the duplexer's *TX-to-RX isolation* at the transmit frequency, which a data sheet
@@ -98,11 +135,12 @@ are listed, and so is a `carrier` that's itself in the passband, as order 1.
 The work grows steeply with the order. 300 transmitters and 100 receivers at order 3 take under a
 second, and 100 transmitters and 10 receivers at order 5 take about 6 seconds and 100 MB. But 30
 transmitters at order 9 take about 100 seconds for each receiver, even if nothing lands in it. The
-whole report is held in memory, at about 500 MB for a million products.
+whole report is held in memory, at about 500 MB for a million products. `--verdict` takes about as
+long as the report.
 
 ## What's proved, and what's tested
-The proofs run from the decoded site to the estimate that the report prints. They cover every site,
-but don't rule out a crash or running out of memory.
+The proofs run from the decoded site to the estimate and the verdicts that are printed. They cover
+every site, but don't rule out a crash or running out of memory.
 
 Proved:
 - A decoded site is accepted just when its names are unique and no two antennas are in one place.
@@ -123,10 +161,20 @@ Proved:
 - Raising a receiver's `duplexer_db` lists the same products, makes none stronger, and leaves the
   level of any that's made only of other antennas' carriers. That takes the transmitters to be
   numbered as before, which is only tested.
+- Verdicts are refused just when a receiver has no limit. Otherwise each receiver gets one, against
+  its own limit or else the site's, and fails just when its total is above that.
+- A total counts each of the receiver's products once, and is never below any of them. So a receiver
+  never passes while one of them is above its limit.
+- With its More filter figure added to `rejection_db`, a receiver passes, and with 1 dB less it
+  fails. With `no help`, it fails with the most that could be added. That takes the decimal addition
+  to be right, and the transmitters to be numbered as before, which are only tested.
+- A failing receiver has a row for just the transmitters in its products, and each row has the count
+  and total of the products that don't use that transmitter. That taking it out of the file leaves
+  just those products, at the same levels, is only tested.
 
-The prover can't do trigonometry or logarithms. So the angle from the axis and the level's formula
-are each written out a second time in the claims, and the code is proved to match. That catches a
-slip in the code, but that those formulas are the right ones is only tested.
+The prover can't do trigonometry or logarithms. So the angle from the axis, the level's formula and
+the sum of powers are each written out a second time in the claims, and the code is proved to match.
+That catches a slip in the code, but that those formulas are the right ones is only tested.
 
 Only tested:
 - Decoding the JSON, the wording of its refusals, and that the order of its fields doesn't matter.
@@ -137,10 +185,14 @@ Only tested:
 - The printed report: that it shows all of the estimate, its Directions and Coupling tables, its
   notes, the order of its antennas, transmitters and receivers, and that each formula can be read in
   just one way.
+- That no filter figure below those that were tried would pass, so that More filter is the least.
+- The printed verdicts: their margins, the order of their rows, which five transmitters are shown,
+  the pass or fail beside each of those, and the exit code.
 
 [test/reference.py](test/reference.py) compares every cell of the report with a separate model, on
-362 sites at orders 1 to 9. None of it has been compared with measurements.
+362 sites at orders 1 to 9, and every cell of the verdicts on 241. [test/large.py](test/large.py)
+follows the advice on a site of 40 repeaters. None of it has been compared with measurements.
 
-Checked at run time: the file's ranges and the form of its names, that a loss is a number, and that
-each carrier's level and each factorial in the formula is in range. Given those checks, every
-product's level is proved to be a finite number.
+Checked at run time: the file's ranges and the form of its names, that a loss or a total is a number,
+and that each carrier's level and each factorial in the formula is in range. Given those checks,
+every product's level is proved to be a finite number.
