@@ -136,7 +136,7 @@ The work grows steeply with the order. 300 transmitters and 100 receivers at ord
 second, and 100 transmitters and 10 receivers at order 5 take about 6 seconds and 100 MB. But 30
 transmitters at order 9 take about 100 seconds for each receiver, even if nothing lands in it. The
 whole report is held in memory, at about 500 MB for a million products. `--verdict` takes about as
-long as the report.
+long as the report, or half as long again for a receiver with millions of products.
 
 ## What's proved, and what's tested
 The proofs run from the decoded site to the estimate and the verdicts that are printed. They cover
