@@ -47,10 +47,19 @@ pub fn of(mast: Site) -> List<Verdict> {
   for listener in estimate.all_listeners(mast.antennas) { _ = limit_of(listener.receiver, mast) }
 
   found = estimate.of(mast)
+
+  // So `judge` can't fail.
+  prove mast.limit_dbm is not none
+    or estimate.listeners_on(mast.antennas).all(each => each.receiver.limit_dbm is not none)
+  prove mast.limit_dbm is not none
+    or found.receptions.map(each => each.listener).all(each => each.receiver.limit_dbm is not none)
+
   found.receptions.map(reception => judge(mast, found.carriers, reception))
 }
 
 fn limit_of(receiver: Receiver, mast: Site) -> Dbm {
+  claim succeeds == (receiver.limit_dbm is not none or mast.limit_dbm is not none)
+
   receiver.limit_dbm else mast.limit_dbm else fail InvalidSite {
     message: "receiver \"{receiver.name}\" needs a limit_dbm, of its own or at the top of the site",
   }
