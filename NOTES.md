@@ -1,5 +1,11 @@
 # Notes
 
+## Open question
+Should a measured isolation lift the null cap? For now it doesn't, since rule 5 and SPEC.md allow no
+exception. So two stacked dipoles with 30 dB nulls get 30 dB even if 55 dB was measured, and the row
+says `null cap, from 55.00; measured`. That can only overstate interference, but antennas are often
+stacked, and such a pair gains nothing from a good measurement.
+
 ## Rules that must always hold
 1. Every product that lands in a receiver's passband, up to my highest order, is listed, and
    nothing else is.
@@ -8,7 +14,8 @@
 3. No product above my highest order is listed.
 4. No receiver lists the same signals and coefficients twice, and the order of my file doesn't
    change the report.
-5. A path through an antenna's axial null never gets more loss than that antenna's null depth.
+5. A path through an antenna's axial null never gets more loss than that antenna's null depth, even
+   if it was measured.
 6. Nothing gains power: no path has a negative loss, and no product is stronger than a carrier
    that makes it.
 7. Each antenna sees the others in its own frame, so turning the whole mast changes no loss.
@@ -22,6 +29,10 @@
 12. A total leaves out none of the report's products, so a receiver never passes while one of them
     is above its limit.
 13. Without `--verdict`, limits change neither the report nor the exit code.
+14. A measurement changes no path but those between its two antennas, and never changes which
+    products are listed.
+15. A site with no measurements gets the report, verdicts and exit code that it got before there was
+    such a list.
 
 ## Other rules
 - The null depth caps a path's whole loss, distance included. The jump at the null's edge is
@@ -44,6 +55,9 @@
 - Two names are the same if they differ only in invisible characters, in the kind of space, or in
   how an accent was typed. Case counts. Other look-alikes, such as a Cyrillic А for a Latin A or a
   blank Braille cell, aren't caught.
+- A name in `between` finds its antenna by that same rule. Text that can't be a name is no antenna's.
+- A measurement's place, such as `measured[1]`, counts from 0 in the file's order. A pair that's
+  listed twice is reported at its second entry. A `measured` of `null` is a bad value.
 - In a formula, a name is quoted as in JSON if it has a `*`, two spaces in a row, or a word that
   starts with neither a letter nor a digit, as in `2*"Fire - Ops" - VHF-1`.
 - A direction within a billionth of a degree of an antenna's axis is on the axis, and one that close
