@@ -60,10 +60,16 @@ pub data Antenna {
   receivers: List<Receiver> = [],
 }
 
+pub type TwoNames = List<Text> where it.size == 2, "must name two antennas"
+
+// The loss that was measured between two antennas, for both directions and every frequency.
+pub data Measurement { between: TwoNames, isolation_db: LossDb }
+
 pub data Site {
   max_order: MaxOrder,
   antennas: List<Antenna>,
   limit_dbm: Dbm? = none,  // The limit of each receiver that has none of its own.
+  measured: List<Measurement> = [],
 }
 
 pub Site is Json { null_is_none = false }
@@ -103,7 +109,7 @@ fn checked(written: Site) -> Site {
   )
   check_names("receivers", antennas.flat_map(antenna => antenna.receivers.map(each => each.name)))
   check_places(antennas)
-  Site { ..written, antennas }
+  Site { ..written, antennas, measured: checked_measurements(written.measured, antennas) }
 }
 
 // No two names of one kind look the same, and no two antennas are in one place.
@@ -217,4 +223,36 @@ fn check_places(antennas: [Antenna]) {
       }
     }
   }
+}
+
+// Returns them in order of their pairs. Each pair is in order too, and is spelled as its antennas'
+// own names are.
+fn checked_measurements(written: [Measurement], antennas: [Antenna]) -> List<Measurement> {
+  spellings = Map.of(antennas, antenna => (appearance(antenna.name), antenna.name))
+  var measured = List<Measurement>(), seen = Set<TwoNames>()
+  for at, entry in written {
+    a = own_name(entry.between[0], spellings, at)
+    b = own_name(entry.between[1], spellings, at)
+    if a == b { fail bad_pair(at, "names \"{a}\" twice") }
+
+    between: TwoNames = if a < b { [a, b] } else { [b, a] }
+    if seen.has(between) { fail bad_pair(at, "\"{a}\" and \"{b}\" are already listed") }
+
+    seen.add(between)
+    measured.push(Measurement { ..entry, between })
+  }
+
+  measured.sorted_by(entry => entry.pair())
+}
+
+fn Measurement.pair(self) -> (Str, Str) { (@between[0], @between[1]) }
+
+// `spellings` has each antenna's name, by its appearance.
+fn own_name(typed: Str, spellings: Map<Text, Name>, at: Int) -> Name {
+  if is_name(typed) and spellings.get(appearance(typed)) is some(name) { return name }
+  fail bad_pair(at, "no antenna is named \"{typed}\"")
+}
+
+fn bad_pair(at: Int, problem: Str) -> InvalidSite {
+  InvalidSite { message: "measured[{at}].between: {problem}" }
 }
