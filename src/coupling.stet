@@ -1,11 +1,11 @@
-// Turns distance and pattern gains into the loss between two antennas.
+// Turns distance and pattern gains, or a measurement, into the loss between two antennas.
 import math { pi }
 import vectors
 import extra/space
 import ./geometry { Bearing, bearing }
 import ./pattern { is_in_null }
 import ./products { Hertz }
-import ./site { Antenna }
+import ./site { Antenna, LossDb, Site }
 
 const light_m_per_s = 299_792_458.0
 
@@ -20,6 +20,7 @@ pub data Coupling {
   uncapped_db: Loss,
   loss_db: Loss,
   is_near_field: Bool,  // The antennas are under a wavelength apart, so the estimate is rough.
+  is_measured: Bool,
 }
 
 pub fn view(from: Antenna, to: Antenna) -> View {
@@ -50,7 +51,21 @@ pub spec fn crosses_null(from: Antenna, to: Antenna) -> Bool {
   90.0 - seen.z.atan2(seen.x.hypot(seen.y)).to_degrees().abs() <= 10.0 + 1e-9
 }
 
-pub fn between(from: Antenna, to: Antenna, frequency_hz: Hertz) -> Coupling {
+// The path between two of a site's antennas.
+pub fn on(mast: Site, from: Antenna, to: Antenna, frequency_hz: Hertz) -> Coupling {
+  between(from, to, frequency_hz, mast.measured_db(from.name, to.name))
+}
+
+// A measured figure takes the place of the estimate, and a null caps it just the same.
+fn between(
+  from: Antenna,
+  to: Antenna,
+  frequency_hz: Hertz,
+  measured_db: LossDb? = none,
+) -> Coupling {
+  claim if measured_db is some(db) { result.uncapped_db == db }
+  claim result.is_measured == (measured_db is not none)
+
   claim if crosses_null(from, to) { result.loss_db <= from.null_depth_db }
   claim if crosses_null(to, from) { result.loss_db <= to.null_depth_db }
 
@@ -67,10 +82,17 @@ pub fn between(from: Antenna, to: Antenna, frequency_hz: Hertz) -> Coupling {
   free_space_db = 20.0 * (distance_m.log10() + (4.0 * pi / wavelength_m).log10())
 
   // Very close together, the far-field formula would deliver more power than was sent.
-  uncapped_db: Loss = max(free_space_db - outward.gain_dbi - back.gain_dbi, 0.0)
+  estimated_db: Loss = max(free_space_db - outward.gain_dbi - back.gain_dbi, 0.0)
+  uncapped_db: Loss = measured_db else estimated_db
 
   var loss_db = uncapped_db
   if outward.is_in_null { loss_db = min(loss_db, from.null_depth_db) }
   if back.is_in_null { loss_db = min(loss_db, to.null_depth_db) }
-  Coupling { free_space_db, uncapped_db, loss_db, is_near_field: distance_m < wavelength_m }
+  Coupling {
+    free_space_db,
+    uncapped_db,
+    loss_db,
+    is_near_field: distance_m < wavelength_m,
+    is_measured: measured_db is not none,
+  }
 }

@@ -166,3 +166,21 @@ test "an antenna on the axis gets all of a deep null, wherever the mast faces" {
   other = placed(dipole_at(0.0, 0.0, 0.0), aim(rolled, 0.0, 90.0) * 65.0)
   expect between(rolled, other, frequency).loss_db == 410.0
 }
+
+test "a measured figure is the loss, whether it's above or below the estimate" (
+  db: LossDb,
+  hertz: Hertz,
+) {
+  (a, b) = (dipole_at(0.0, 0.0, 20.0), dipole_at(10.0, 0.0, 20.0))
+  expect between(a, b, hertz, db)
+    == Coupling { ..between(a, b, hertz), uncapped_db: db, loss_db: db, is_measured: true }
+}
+
+test "a measured path through a null is still capped at its depth" {
+  upright = Antenna { ..dipole_at(0.0, 0.0, 30.0), null_depth_db: 45.0 }
+  level = Antenna { ..dipole_at(0.0, 0.0, 20.0), roll_deg: 90.0 }
+  (measured_db, loss_db) =
+    each((0.0, 0.0), (44.5, 44.5), (45.0, 45.0), (45.5, 45.0), (1000.0, 45.0))
+  expect between(upright, level, frequency, measured_db).loss_db == loss_db
+  expect between(level, upright, frequency, measured_db).loss_db == loss_db
+}

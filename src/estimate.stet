@@ -83,14 +83,14 @@ fn receive(mast: Site, carriers: [Carrier], listener: Listener) -> Reception {
   }
 
   frequencies = carriers.map(carrier => carrier.transmitter.frequency_hz)
-  incidents_dbm = carriers.map(carrier => incident_dbm(mast.antennas, carrier, listener))
+  incidents_dbm = carriers.map(carrier => incident_dbm(mast, carrier, listener))
   carriers_dbm = inputs_dbm(incidents_dbm, carriers, listener)
   prove every at, carrier in carriers {
-    arrives_at(carriers_dbm[at], mast.antennas, carrier, listener)
+    arrives_at(carriers_dbm[at], mast, carrier, listener)
       and carriers_dbm[at] <= carrier.transmitter.power_dbm
       and is_within_null_depths(carriers_dbm[at], mast.antennas, carrier, listener)
   } by {
-    carrier_arrives(mast.antennas, carrier, listener, incidents_dbm[at], carriers_dbm[at])
+    carrier_arrives(mast, carrier, listener, incidents_dbm[at], carriers_dbm[at])
   }
 
   predictions = predict(frequencies, carriers_dbm, mast.max_order, listener.receiver)
@@ -99,11 +99,11 @@ fn receive(mast: Site, carriers: [Carrier], listener: Listener) -> Reception {
 
 // The carrier's level before the receiver's duplexer and filter. If they share an antenna, there's
 // no path between them.
-fn incident_dbm(antennas: [Antenna], carrier: Carrier, listener: Listener) -> F64 {
-  (from, to) = (antennas[carrier.antenna], antennas[listener.antenna])
+fn incident_dbm(mast: Site, carrier: Carrier, listener: Listener) -> F64 {
+  (from, to) = (mast.antennas[carrier.antenna], mast.antennas[listener.antenna])
   power_dbm = carrier.transmitter.power_dbm
   if carrier.antenna == listener.antenna { return power_dbm }
-  power_dbm - coupling.between(from, to, carrier.transmitter.frequency_hz).loss_db
+  power_dbm - coupling.on(mast, from, to, carrier.transmitter.frequency_hz).loss_db
 }
 
 // Each carrier's level at the receiver's mixer.
@@ -252,13 +252,9 @@ pub spec fn is_right(reception: Reception, mast: Site, carriers: [Carrier]) -> B
   has_right_products(predictions, frequencies, mast.max_order, listener.receiver)
     and is_strongest_first(predictions)
     and incidents_dbm.size == carriers.size
-    and every at, carrier in carriers {
-      is_incident(incidents_dbm[at], mast.antennas, carrier, listener)
-    }
+    and every at, carrier in carriers { is_incident(incidents_dbm[at], mast, carrier, listener) }
     and carriers_dbm.size == carriers.size
-    and every at, carrier in carriers {
-      arrives_at(carriers_dbm[at], mast.antennas, carrier, listener)
-    }
+    and every at, carrier in carriers { arrives_at(carriers_dbm[at], mast, carrier, listener) }
     and every listed in predictions {
       listed.level.dbm.is_finite()
         and mixer.is_level_of(
@@ -305,24 +301,19 @@ spec fn may_precede(a: Prediction, b: Prediction) -> Bool {
 }
 
 // Whether `dbm` is the carrier's power, less the capped loss of any path.
-spec fn is_incident(dbm: F64, antennas: [Antenna], carrier: Carrier, listener: Listener) -> Bool {
-  from = antennas.get(carrier.antenna) else return false
-  to = antennas.get(listener.antenna) else return false
+spec fn is_incident(dbm: F64, mast: Site, carrier: Carrier, listener: Listener) -> Bool {
+  from = mast.antennas.get(carrier.antenna) else return false
+  to = mast.antennas.get(listener.antenna) else return false
   sent = carrier.transmitter
   if carrier.antenna == listener.antenna { return dbm == sent.power_dbm }
-  dbm == sent.power_dbm - coupling.between(from, to, sent.frequency_hz).loss_db
+  dbm == sent.power_dbm - coupling.on(mast, from, to, sent.frequency_hz).loss_db
 }
 
 // Whether `dbm` is the carrier's power, less what the filter takes off, and less the duplexer's
 // figure on the receiver's own antenna or the path's capped loss from any other.
-pub spec fn arrives_at(
-  dbm: F64,
-  antennas: [Antenna],
-  carrier: Carrier,
-  listener: Listener,
-) -> Bool {
-  from = antennas.get(carrier.antenna) else return false
-  to = antennas.get(listener.antenna) else return false
+pub spec fn arrives_at(dbm: F64, mast: Site, carrier: Carrier, listener: Listener) -> Bool {
+  from = mast.antennas.get(carrier.antenna) else return false
+  to = mast.antennas.get(listener.antenna) else return false
   (sent, receiver) = (carrier.transmitter, listener.receiver)
   is_outside = sent.frequency_hz < receiver.low_hz or sent.frequency_hz > receiver.high_hz
   filter_db = if is_outside { receiver.rejection_db } else { 0.0 }
@@ -331,7 +322,7 @@ pub spec fn arrives_at(
     return dbm == sent.power_dbm - filter_db - receiver.duplexer_db
   }
 
-  dbm == sent.power_dbm - coupling.between(from, to, sent.frequency_hz).loss_db - filter_db
+  dbm == sent.power_dbm - coupling.on(mast, from, to, sent.frequency_hz).loss_db - filter_db
 }
 
 pub spec fn gains_no_power(reception: Reception, carriers: [Carrier]) -> Bool {
@@ -361,6 +352,7 @@ pub spec fn is_within_null_depths(
 
 spec fn is_same_but_for_receivers(a: Site, b: Site) -> Bool {
   a.max_order == b.max_order
+    and identical(a.measured, b.measured)
     and a.antennas.size == b.antennas.size
     and every at, antenna in a.antennas {
       identical(Antenna { ..antenna, receivers: b.antennas[at].receivers }, b.antennas[at])

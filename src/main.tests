@@ -12,6 +12,8 @@ const example_report: Str = embed "../examples/hilltop.txt"
 const repeater: Str = embed "../examples/repeater.json"
 const repeater_report: Str = embed "../examples/repeater.txt"
 const repeater_verdict: Str = embed "../examples/repeater-verdict.txt"
+const measured: Str = embed "../examples/measured.json"
+const measured_report: Str = embed "../examples/measured.txt"
 
 fn with_tool(scene: fn()) {
   scenarios.run(main, autostart: false, files: [("site.json", example)], scene)
@@ -293,6 +295,121 @@ test "the weakest products still have a total" with scenarios {
 
   with_tool(() => {
     expect run_command("--verdict -", input: source) == CommandResult { stdout }
+  })
+}
+
+test "a measurement carries through to the levels, the verdicts and their advice" with scenarios {
+  with_tool(() => {
+    expect run_command("-", input: measured) == CommandResult { stdout: measured_report }
+  })
+
+  stdout = """
+    Verdicts, up to order 3
+    Receiver  Products  Total dBm  Limit dBm  Margin dB  More filter dB  Verdict
+    fire-rx          3     -48.73    -119.00     -70.27              24  fail
+
+    Receiver fire-rx, with one transmitter off
+    Transmitter  Products  Total dBm  Verdict
+    bus                 1     -76.98  fail
+    taxi                1     -53.50  fail
+    roads               1     -50.50  fail
+    fire-tx             2     -48.74  fail
+
+    """
+
+  expect_failing(measured, stdout)
+}
+
+test "a measurement can make a receiver pass, where a filter is no help" with scenarios {
+  source = """
+    \{"max_order": 1, "limit_dbm": -119, "antennas": [
+      \{"name": "link", "height_m": 30, "east_m": -2, "pattern": "dipole", "null_depth_db": 40,
+        "transmitters": [\{"name": "telemetry", "frequency_hz": 458500000, "power_dbm": 10}]},
+      \{"name": "scan", "height_m": 30, "east_m": 2, "pattern": "dipole", "null_depth_db": 40,
+        "receivers": [
+          \{"name": "monitor", "low_hz": 458493750, "high_hz": 458506250, "rejection_db": 60}]}],
+      "measured": [\{"between": ["scan", "link"], "isolation_db": 130}]}
+    """
+
+  stdout = """
+    Verdicts, up to order 1
+    Receiver  Products  Total dBm  Limit dBm  Margin dB  More filter dB  Verdict
+    monitor          1    -120.00    -119.00       1.00               0  pass
+
+    """
+
+  with_tool(() => {
+    expect run_command("--verdict -", input: source) == CommandResult { stdout }
+  })
+}
+
+// Three dipoles in a row, with these measurements.
+fn row_of_three(entries: Str) -> Text {
+  """
+    \{"max_order": 3, "antennas": [
+      \{"name": "a", "height_m": 30, "east_m": 0, "pattern": "dipole", "null_depth_db": 40,
+        "transmitters": [\{"name": "police", "frequency_hz": 155000000, "power_dbm": 44}]},
+      \{"name": "b", "height_m": 30, "east_m": 1, "pattern": "dipole", "null_depth_db": 40,
+        "receivers": [
+          \{"name": "fire", "low_hz": 153993750, "high_hz": 154006250, "rejection_db": 30}]},
+      \{"name": "c", "height_m": 30, "east_m": 2.5, "pattern": "dipole", "null_depth_db": 40,
+        "transmitters": [\{"name": "roads", "frequency_hz": 156000000, "power_dbm": 44}]}],
+      "measured": [{entries}]}
+    """
+}
+
+test "a measurement changes just its own pair's rows, and an empty list changes none"
+    with scenarios {
+  estimated = """
+    Directions, in the frame of the first antenna
+    From  To  Distance m  Azimuth  Elevation  Gain dBi  Note
+    a     b         1.00    90.00       0.00      2.15
+    a     c         2.50    90.00       0.00      2.15
+    b     a         1.00   -90.00       0.00      2.15
+    b     c         1.50    90.00       0.00      2.15
+    c     a         2.50   -90.00       0.00      2.15
+    c     b         1.50   -90.00       0.00      2.15
+
+    Coupling
+    Transmitter  From  To         MHz  Free space dB  Loss dB  Note
+    police       a     b   155.000000          16.25    11.95  near field
+    police       a     c   155.000000          24.21    19.91
+    roads        c     a   156.000000          24.27    19.97
+    roads        c     b   156.000000          19.83    15.53  near field
+
+    Receiver fire on b, 153.993750 to 154.006250 MHz, up to order 3
+           MHz  Order  Level dBm  Product           Note
+    154.000000      3     -37.44  2*police - roads
+
+    """
+
+  stdout = estimated.replace("11.95  near field", " 9.00  measured").replace("-37.44", "-31.53")
+  with_tool(() => {
+    expect run_command("-", input: row_of_three("")) == CommandResult { stdout: estimated }
+    expect run_command("-", input: row_of_three(`{"between": ["b", "a"], "isolation_db": 9}`))
+      == CommandResult { stdout }
+  })
+}
+
+test "a bad measurement is a mistake in the site" with scenarios {
+  (entries, message) = each(
+    (
+      `{"between": ["a", "police"], "isolation_db": 30}`,
+      `measured[0].between: no antenna is named "police"`,
+    ),
+    (
+      `{"between": ["a", "b"], "isolation_db": 30}, {"between": ["b", "a"], "isolation_db": 30}`,
+      `measured[1].between: "b" and "a" are already listed`,
+    ),
+    (
+      `{"between": ["a", "b"], "isolation_db": -30}`,
+      "measured[0].isolation_db: must be 0.0 to 1000.0",
+    ),
+  )
+
+  with_tool(() => {
+    expect run_command("-", input: row_of_three(entries))
+      == CommandResult { exit_code: 1, stderr: "mastmix: {message}\n" }
   })
 }
 

@@ -9,7 +9,7 @@ import ./site { Antenna, Site }
 pub fn of(mast: Site) -> Text {
   found = estimate.of(mast)
   var report = directions(mast.antennas)
-  report.add("\n{couplings(mast.antennas, found.carriers)}")
+  report.add("\n{couplings(mast, found.carriers)}")
   for reception in found.receptions {
     report.add("\n{receiver_section(mast, found.carriers, reception)}")
   }
@@ -52,14 +52,14 @@ fn directions(antennas: [Antenna]) -> Text {
   )
 }
 
-fn couplings(antennas: [Antenna], carriers: [Carrier]) -> Text {
+fn couplings(mast: Site, carriers: [Carrier]) -> Text {
   var rows = List<List<Text>>()
   for carrier in carriers {
-    from = antennas[carrier.antenna]
+    from = mast.antennas[carrier.antenna]
     frequency = carrier.transmitter.frequency_hz
-    for to_at, to in antennas {
+    for to_at, to in mast.antennas {
       if carrier.antenna == to_at { continue }
-      path = coupling.between(from, to, frequency)
+      path = coupling.on(mast, from, to, frequency)
       rows.push([
         carrier.transmitter.name,
         from.name,
@@ -83,7 +83,12 @@ fn couplings(antennas: [Antenna], carriers: [Carrier]) -> Text {
 fn path_note(path: Coupling) -> Text {
   var notes = List<Text>()
   if path.loss_db < path.uncapped_db { notes.push("null cap, from {figure(path.uncapped_db)}") }
-  if path.is_near_field { notes.push("near field") }
+  if path.is_measured {
+    notes.push("measured")
+  } else if path.is_near_field {
+    notes.push("near field")
+  }
+
   notes.join("; ")
 }
 

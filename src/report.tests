@@ -1,6 +1,6 @@
 import json
 import ./helpers { dipole_at }
-import ./site { Receiver, Transmitter }
+import ./site { Measurement, Receiver, Transmitter }
 
 test "frequencies keep every hertz" {
   expect megahertz(1) == "0.000001"
@@ -151,6 +151,14 @@ test "a close pair is marked as near field, and its products as saturated" {
     200.000000      2      40.00  2*A      saturated
 
     """
+}
+
+test "a measured path is never marked as near field, but says if it's capped" {
+  (a, b) = (dipole_at(0.0, 0.0, 9.0), Antenna { ..dipole_at(0.0, 0.0, 8.0), name: "low" })
+  (isolation_db, note) = each((30.0, "measured"), (55.0, "null cap, from 55.00; measured"))
+  measured = Measurement { between: ["dipole", "low"], isolation_db }
+  mast = Site { max_order: 1, antennas: [a, b], measured: [measured] }
+  expect path_note(coupling.on(mast, a, b, 100_000_000)) == note
 }
 
 test "any pair of antennas gets a report of finite numbers" (a: Antenna, b: Antenna) {

@@ -245,6 +245,13 @@ fn checked_measurements(written: [Measurement], antennas: [Antenna]) -> List<Mea
   measured.sorted_by(entry => entry.pair())
 }
 
+// The figure for these two antennas, if they have one. The site has to be one that `parse` gave.
+pub fn Site.measured_db(self, a: Str, b: Str) -> LossDb? {
+  wanted = if a < b { (a, b) } else { (b, a) }
+  entry = try @measured.get(@measured.partition_point(each => each.pair() < wanted))
+  if entry.pair() == wanted { entry.isolation_db } else { none }
+}
+
 fn Measurement.pair(self) -> (Str, Str) { (@between[0], @between[1]) }
 
 // `spellings` has each antenna's name, by its appearance.

@@ -2,25 +2,25 @@
 part of estimate
 
 proof fn carrier_arrives(
-  antennas: [Antenna],
+  mast: Site,
   carrier: Carrier,
   listener: Listener,
   incident: F64,
   dbm: mixer.CarrierDbm,
 ) {
-  require carrier.antenna < antennas.size, listener.antenna < antennas.size
-  require identical(incident, incident_dbm(antennas, carrier, listener))
+  require carrier.antenna < mast.antennas.size, listener.antenna < mast.antennas.size
+  require identical(incident, incident_dbm(mast, carrier, listener))
   require identical(dbm, input_dbm(incident, carrier, listener))
 
-  claim arrives_at(dbm, antennas, carrier, listener)
+  claim arrives_at(dbm, mast, carrier, listener)
   claim dbm <= carrier.transmitter.power_dbm
-  claim is_within_null_depths(dbm, antennas, carrier, listener)
+  claim is_within_null_depths(dbm, mast.antennas, carrier, listener)
 
   (frequency, receiver) = (carrier.transmitter.frequency_hz, listener.receiver)
-  (from, to) = (antennas[carrier.antenna], antennas[listener.antenna])
+  (from, to) = (mast.antennas[carrier.antenna], mast.antennas[listener.antenna])
   if carrier.antenna != listener.antenna {
     power_dbm = carrier.transmitter.power_dbm
-    path_db = coupling.between(from, to, frequency).loss_db
+    path_db = coupling.on(mast, from, to, frequency).loss_db
     filter_db = if receiver.low_hz <= frequency <= receiver.high_hz {
       0.0
     } else {
@@ -158,16 +158,16 @@ proof fn input_comes_true(
   dbm: F64,
 ) {
   require is_same_but_for_receivers(before, after), was.antenna == now.antenna
-  require is_incident(incident, before.antennas, carrier, was)
-  require arrives_at(dbm, after.antennas, carrier, now)
+  require is_incident(incident, before, carrier, was)
+  require arrives_at(dbm, after, carrier, now)
 
   claim if input_dbm(incident, carrier, now) returns input { input == dbm }
 
   if carrier.antenna != now.antenna {
     hertz = carrier.transmitter.frequency_hz
     prove identical(
-      coupling.between(before.antennas[carrier.antenna], before.antennas[was.antenna], hertz),
-      coupling.between(after.antennas[carrier.antenna], after.antennas[now.antenna], hertz),
+      coupling.on(before, before.antennas[carrier.antenna], before.antennas[was.antenna], hertz),
+      coupling.on(after, after.antennas[carrier.antenna], after.antennas[now.antenna], hertz),
     )
   }
 
@@ -176,7 +176,7 @@ proof fn input_comes_true(
     equals_stay_equal(incident, sent.power_dbm, receiver.rejection_db, receiver.duplexer_db)
   } else {
     (from, to) = (after.antennas[carrier.antenna], after.antennas[now.antenna])
-    path_db = coupling.between(from, to, sent.frequency_hz).loss_db
+    path_db = coupling.on(after, from, to, sent.frequency_hz).loss_db
     equals_stay_equal(incident, sent.power_dbm - path_db, receiver.rejection_db, 0.0)
   }
 }
