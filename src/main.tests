@@ -2,10 +2,11 @@
 import json
 import random
 import server/scenarios { CommandResult, run_command, start_command }
+import ./coupling
 import ./estimate
 import ./helpers { dipole_at }
 import ./pattern { Pattern }
-import ./site { Antenna, Degrees, LossDb, Receiver, Site, Transmitter }
+import ./site { Antenna, Degrees, LossDb, Measurement, Receiver, Site, Transmitter }
 
 const example: Str = embed "../examples/hilltop.json"
 const example_report: Str = embed "../examples/hilltop.txt"
@@ -530,6 +531,38 @@ test "a duplexer weakens just its own antenna's carriers that are outside the pa
       if rise <= 0.0 { expect again.level.dbm >= listed.level.dbm }
       if not listed.product.terms.any(term => is_behind[term.signal]) { expect again == listed }
     }
+  }
+}
+
+test "a measurement changes no other path, and no list's products" (
+  mounts: Mounts,
+  radios: Radios,
+  max_order: Order,
+  picks: (u8, u8),
+  isolation_db: LossDb,
+) {
+  plain = site_of(mounts, radios, max_order)
+  between = [picks.0, picks.1].map(pick => plain.antennas[Int(pick) % mounts.size].name)
+  if between[0] == between[1] { return }  // A site like that is refused when it's read.
+
+  written = Site { ..plain, measured: [Measurement { between, isolation_db }] }
+  (before, after) = (site.parse(json.encode(plain)), site.parse(json.encode(written)))
+  for from in after.antennas {
+    for to in after.antennas.filter(other => other.name != from.name) {
+      path = coupling.on(after, from, to, 150_000_000)
+      if between.has(from.name) and between.has(to.name) {
+        expect path.is_measured and path.uncapped_db == isolation_db
+      } else {
+        expect path == coupling.on(before, from, to, 150_000_000)
+      }
+    }
+  }
+
+  receptions = estimate.of(after).receptions
+  for at, was in estimate.of(before).receptions {
+    now = receptions[at].predictions
+    expect now.size == was.predictions.size
+    expect was.predictions.all(listed => now.any(again => again.product == listed.product))
   }
 }
 

@@ -16,7 +16,7 @@ PATTERNS = {"dipole": (2.15, None, 360, 0), "collinear": (8.15, 16, 360, 0),
             "yagi": (12, 45, 55, 20), "panel": (16, 10, 65, 25)}
 DEFAULTS = {"east_m": 0, "north_m": 0, "azimuth_deg": 0, "downtilt_deg": 0, "roll_deg": 0,
             "transmitters": [], "receivers": [], "intercept_dbm": 20, "rejection_db": 0,
-            "duplexer_db": 0}
+            "duplexer_db": 0, "measured": []}
 LIGHT = 299792458
 
 Product = collections.namedtuple("Product", "hertz order level note")
@@ -96,6 +96,15 @@ def packed_site(rng):
     return site
 
 
+def with_measurements(site, rng):
+    """Returns the site, with a figure for none, some or all of its pairs of antennas."""
+    share = rng.choice([0, 0.3, 0.6, 1])
+    return dict(site, measured=[
+        {"between": rng.sample([a["name"], b["name"]], 2),
+         "isolation_db": rng.choice([0, 30, 1000, rng.uniform(0, 60), rng.uniform(0, 120)])}
+        for a, b in itertools.combinations(site["antennas"], 2) if rng.random() < share])
+
+
 def rewritten(value, rng):
     """Returns the same site, with its lists and fields shuffled and its defaults left out."""
     if isinstance(value, list):
@@ -131,18 +140,25 @@ def view(a, b):
     return distance, azimuth, elevation, peak - min(drop, a["null_depth_db"]), abs(elevation) >= 80
 
 
-def path(a, b, hertz):
+def measurement(site, a, b):
+    return next((entry["isolation_db"] for entry in site.get("measured", [])
+                 if set(entry["between"]) == {a["name"], b["name"]}), None)
+
+
+def path(site, a, b, hertz):
     """Returns the free-space loss, the loss before the null cap, and the loss after it."""
     (distance, _, _, gain_a, null_a), (*_, gain_b, null_b) = view(a, b), view(b, a)
     free_space = 20 * math.log10(4 * math.pi * distance * hertz / LIGHT)
-    uncapped = max(free_space - gain_a - gain_b, 0)
+    uncapped = measurement(site, a, b)
+    if uncapped is None:
+        uncapped = max(free_space - gain_a - gain_b, 0)
     caps = [a["null_depth_db"]] * null_a + [b["null_depth_db"]] * null_b
     return free_space, uncapped, min([uncapped] + caps)
 
 
-def arriving(source, transmitter, antenna, r):
+def arriving(site, source, transmitter, antenna, r):
     hertz = transmitter["frequency_hz"]
-    loss = 0 if source is antenna else path(source, antenna, hertz)[2]
+    loss = 0 if source is antenna else path(site, source, antenna, hertz)[2]
     is_inside = r["low_hz"] <= hertz <= r["high_hz"]
     rejection = 0 if is_inside else r["rejection_db"]
     duplexer = r["duplexer_db"] if source is antenna and not is_inside else 0
@@ -168,15 +184,21 @@ def direction_rows(antennas):
         yield [a["name"], b["name"], distance, azimuth, elevation, gain] + ["in null"] * is_in_null
 
 
-def coupling_rows(antennas, signals):
+def coupling_rows(site, antennas, signals):
     for (a, t), b in itertools.product(signals, antennas):
         if a is b:
             continue
         hertz = t["frequency_hz"]
-        free_space, uncapped, loss = path(a, b, hertz)
+        free_space, uncapped, loss = path(site, a, b, hertz)
         is_near = view(a, b)[0] < LIGHT / hertz
-        notes = [f"null cap, from {uncapped:.2f}"] * (loss < uncapped) + ["near field"] * is_near
+        is_measured = measurement(site, a, b) is not None
+        notes = [f"null cap, from {uncapped:.2f}"] * (loss < uncapped)
+        notes += ["measured"] if is_measured else ["near field"] * is_near
         seen.update({"null cap": loss < uncapped, "near field": is_near, "no loss": uncapped == 0})
+        if is_measured:
+            estimate = path({}, a, b, hertz)[2]
+            seen.update({"measured higher": loss > estimate, "measured lower": loss < estimate,
+                         "measured and capped": loss < uncapped, "measured and near": is_near})
         note = ["; ".join(notes)] if notes else []
         yield [t["name"], a["name"], b["name"], megahertz(hertz), free_space, loss] + note
 
@@ -190,9 +212,9 @@ def mixes(signals, max_order):
             if not any((at, -sign) in parts for at, sign in parts)]
 
 
-def products(signals, all_mixes, antenna, r):
+def products(site, signals, all_mixes, antenna, r):
     """Returns the receiver's products, by their formulas."""
-    carriers = [arriving(a, t, antenna, r) for a, t in signals]
+    carriers = [arriving(site, a, t, antenna, r) for a, t in signals]
     found = {}
     for hertz, parts in all_mixes:
         if not r["low_hz"] <= hertz <= r["high_hz"]:
@@ -265,12 +287,12 @@ def check(site, rng):
                   "From,To,Distance m,Azimuth,Elevation,Gain dBi,Note",
                   list(direction_rows(antennas)))
     check_section(coupling, "Coupling", "Transmitter,From,To,MHz,Free space dB,Loss dB,Note",
-                  list(coupling_rows(antennas, signals)))
+                  list(coupling_rows(site, antennas, signals)))
 
     assert len(sections) == len(receivers)
     all_mixes = mixes(signals, site["max_order"])
     for section, (antenna, r) in zip(sections, receivers):
-        expected = products(signals, all_mixes, antenna, r)
+        expected = products(site, signals, all_mixes, antenna, r)
         formulas = [row[3] for row in cells(section[2:])]
         assert sorted(formulas) == sorted(expected), set(formulas) ^ set(expected)
         listed = [expected[formula] for formula in formulas]
@@ -293,7 +315,7 @@ def total_dbm(levels):
 def verdict_tables(site):
     """Returns the rows of the verdicts, and each failing receiver's name and rows."""
     def heard(signals, antenna, r):
-        return [p.level for p in products(signals, mixes_of(signals), antenna, r).values()]
+        return [p.level for p in products(site, signals, mixes_of(signals), antenna, r).values()]
 
     def mixes_of(signals):
         names = tuple(t["name"] for _, t in signals)
@@ -364,6 +386,9 @@ sites += [small_site(rng, 1 + number % 9) for number in range(360)]
 # The model tries each filter and each outage from scratch, so it judges smaller sites.
 judged = [dict(crowded_site(rng), max_order=3)] + [packed_site(rng) for _ in range(40)]
 judged += [small_site(rng, 1 + number % 5) for number in range(200)]
+
+sites += [with_measurements(site, rng) for site in sites[:180]]
+judged += [with_measurements(site, rng) for site in judged[21:141]]
 for checker, site in [(check, s) for s in sites] + [(check_verdicts, s) for s in judged]:
     try:
         checker(site, rng)
@@ -374,6 +399,7 @@ for checker, site in [(check, s) for s in sites] + [(check_verdicts, s) for s in
 cases = ["on the axis", "straight behind", "in a null", "on a null's edge", "null cap", "near field",
          "no loss", "carrier", "saturated", "tie", "on a band's edge", "order 9",
          "behind a duplexer", "around a duplexer", "through a duplexer", "nothing heard", "a pass",
-         "no help", "more filter", "over five rows", "a bystander", "cured by an outage"]
+         "no help", "more filter", "over five rows", "a bystander", "cured by an outage",
+         "measured higher", "measured lower", "measured and capped", "measured and near"]
 assert all(seen[case] >= 10 for case in cases), f"the sites miss a case: {seen}"
 print(f"{seen['rows']} rows of {len(sites) + len(judged)} sites agree")
