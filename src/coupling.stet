@@ -53,6 +53,12 @@ pub spec fn crosses_null(from: Antenna, to: Antenna) -> Bool {
 
 // The path between two of a site's antennas.
 pub fn on(mast: Site, from: Antenna, to: Antenna, frequency_hz: Hertz) -> Coupling {
+  claim if mast.measured_db(from.name, to.name) is some(db) {
+    result.is_measured and result.uncapped_db == db
+  } else {
+    identical(result, between(from, to, frequency_hz, none))
+  }
+
   between(from, to, frequency_hz, mast.measured_db(from.name, to.name))
 }
 

@@ -225,6 +225,43 @@ pub proof fn duplexer_does_no_harm(
   }
 }
 
+// Whatever a site's measurements are changed to, each receiver lists the same products.
+pub proof fn measurements_hide_nothing(before: Site, after: Site) {
+  require identical(Site { ..before, measured: after.measured }, after)
+
+  claim if of(before) returns was and of(after) returns now {
+    identical(was.carriers, now.carriers)
+      and was.receptions.size == now.receptions.size
+      and every at, reception in was.receptions {
+        identical(reception.listener, now.receptions[at].listener)
+          and is_permutation(
+            products_of(reception.predictions),
+            products_of(now.receptions[at].predictions),
+          )
+      }
+  }
+
+  if of(before) returns was and of(after) returns now {
+    frequencies = was.carriers.map(carrier => carrier.transmitter.frequency_hz)
+    prove every at, reception in was.receptions {
+      is_permutation(
+        products_of(reception.predictions),
+        products_of(now.receptions[at].predictions),
+      )
+    } by {
+      receiver = reception.listener.receiver
+      same_products(
+        reception.predictions,
+        now.receptions[at].predictions,
+        frequencies,
+        before.max_order,
+        receiver,
+        receiver,
+      )
+    }
+  }
+}
+
 // The rest of this file defines the words that the claims use.
 
 pub spec fn carriers_on(antennas: [Antenna]) -> [Carrier] {

@@ -96,9 +96,15 @@ pub fn parse(source: [u8]) -> Site {
 // Each of the site's lists comes back in order of name, so that nothing after this can depend on
 // the order of the file.
 fn checked(written: Site) -> Site {
-  claim succeeds == is_valid(in_order(written.antennas))
+  claim succeeds
+    == (is_valid(in_order(written.antennas))
+      and are_good_pairs(written.measured, in_order(written.antennas)))
   claim if succeeds {
-    identical(result, Site { ..written, antennas: in_order(written.antennas) })
+    identical(result, Site {
+      ..written,
+      antennas: in_order(written.antennas),
+      measured: result.measured,
+    }) and is_tidy_copy(result.measured, written.measured, result.antennas)
   }
 
   antennas = in_order(written.antennas)
@@ -151,15 +157,42 @@ spec fn is_same_antenna(a: Antenna, b: Antenna) -> Bool {
 }
 
 // Any reordering of an accepted file is accepted too, and gives the very same site. `moved` has the
-// antennas of `a` in the order of `b`.
-pub proof fn file_order_is_lost(a: Site, moved: [Antenna], b: Site) {
+// antennas of `a` in the order of `b`, and `relisted` has its measurements.
+pub proof fn file_order_is_lost(a: Site, moved: [Antenna], relisted: [Measurement], b: Site) {
   require a.max_order == b.max_order, identical(a.limit_dbm, b.limit_dbm)
   require is_permutation(a.antennas, moved), moved.size == b.antennas.size
   require every at, antenna in moved { is_same_antenna(antenna, b.antennas[at]) }
+  require is_permutation(a.measured, relisted), is_same_but_for_turns(relisted, b.measured)
 
   claim if checked(a) returns site { identical(checked(b), site) }
 
-  if is_valid(in_order(a.antennas)) { same_antennas_agree(a.antennas, moved, b.antennas) }
+  antennas = in_order(a.antennas)
+  if is_valid(antennas) and are_good_pairs(a.measured, antennas) {
+    same_antennas_agree(a.antennas, moved, b.antennas)
+    same_measurements_agree(a.measured, relisted, b.measured, antennas)
+    tidy_copy_is_unique(checked(a).measured, checked(b).measured)
+  }
+}
+
+// Two antennas of an accepted site get the figure that its file has for them, and else none.
+pub proof fn measurements_are_found(written: Site, mast: Site, a: Antenna, b: Antenna) {
+  require checked(written) returns site and identical(site, mast)
+  require any each in mast.antennas { each.name == a.name }
+  require any each in mast.antennas { each.name == b.name }
+
+  claim every entry in written.measured {
+    if joins(entry, a.name, b.name) { mast.measured_db(a.name, b.name) == entry.isolation_db }
+  }
+
+  claim if mast.measured_db(a.name, b.name) is not none {
+    any entry in written.measured { joins(entry, a.name, b.name) }
+  }
+
+  prove every entry in written.measured {
+    joins(entry, a.name, b.name) == is_for(tidied(entry, mast.antennas), a.name, b.name)
+  } by {
+    tidying_keeps_the_pair(entry, mast.antennas, a.name, b.name)
+  }
 }
 
 fn describe(problem: json.Error, source: [u8]) -> Text {
@@ -228,9 +261,19 @@ fn check_places(antennas: [Antenna]) {
 // Returns them in order of their pairs. Each pair is in order too, and is spelled as its antennas'
 // own names are.
 fn checked_measurements(written: [Measurement], antennas: [Antenna]) -> List<Measurement> {
+  proved require are_unique(antennas.map(antenna => antenna.name))
+
+  claim succeeds == are_good_pairs(written, antennas)
+  claim if succeeds { is_tidy_copy(result, written, antennas) }
+
   spellings = Map.of(antennas, antenna => (appearance(antenna.name), antenna.name))
   var measured = List<Measurement>(), seen = Set<TwoNames>()
   for at, entry in written {
+    invariant are_good_pairs(written[..at], antennas)
+    invariant identical(measured, written[..at].map(earlier => tidied(earlier, antennas)))
+    invariant every pair in seen { measured.any(earlier => earlier.between == pair) }
+    invariant every earlier in measured { seen.has(earlier.between) }
+
     a = own_name(entry.between[0], spellings, at)
     b = own_name(entry.between[1], spellings, at)
     if a == b { fail bad_pair(at, "names \"{a}\" twice") }
@@ -247,6 +290,16 @@ fn checked_measurements(written: [Measurement], antennas: [Antenna]) -> List<Mea
 
 // The figure for these two antennas, if they have one. The site has to be one that `parse` gave.
 pub fn Site.measured_db(self, a: Str, b: Str) -> LossDb? {
+  claim if result is some(db) {
+    any entry in @measured { is_for(entry, a, b) and entry.isolation_db == db }
+  }
+
+  claim if is_searchable(@measured) {
+    every entry in @measured {
+      if is_for(entry, a, b) { result == entry.isolation_db }
+    }
+  }
+
   wanted = if a < b { (a, b) } else { (b, a) }
   entry = try @measured.get(@measured.partition_point(each => each.pair() < wanted))
   if entry.pair() == wanted { entry.isolation_db } else { none }
@@ -262,4 +315,68 @@ fn own_name(typed: Str, spellings: Map<Text, Name>, at: Int) -> Name {
 
 fn bad_pair(at: Int, problem: Str) -> InvalidSite {
   InvalidSite { message: "measured[{at}].between: {problem}" }
+}
+
+// The rest of this file defines the words that the claims about measurements use.
+
+// Whether each entry names two different antennas, and no two entries name the same two.
+spec fn are_good_pairs(written: [Measurement], antennas: [Antenna]) -> Bool {
+  written.all(entry => names_two(entry, antennas)) and every i in 0..written.size {
+    every j in 0..i {
+      not joins(written[i], written[j].between[0], written[j].between[1])
+    }
+  }
+}
+
+spec fn names_two(entry: Measurement, antennas: [Antenna]) -> Bool {
+  (a, b) = (entry.between[0], entry.between[1])
+  is_antenna(a, antennas) and is_antenna(b, antennas) and appearance(a) != appearance(b)
+}
+
+spec fn is_antenna(typed: Str, antennas: [Antenna]) -> Bool {
+  is_name(typed) and antennas.any(antenna => appearance(antenna.name) == appearance(typed))
+}
+
+// Whether the entry has these two names, in either order, however they're typed.
+spec fn joins(entry: Measurement, a: Str, b: Str) -> Bool {
+  (first, second) = (appearance(entry.between[0]), appearance(entry.between[1]))
+  (first == appearance(a) and second == appearance(b))
+    or (first == appearance(b) and second == appearance(a))
+}
+
+// The same, for names that are spelled exactly as the entry has them.
+spec fn is_for(entry: Measurement, a: Str, b: Str) -> Bool {
+  (entry.between[0] == a and entry.between[1] == b)
+    or (entry.between[0] == b and entry.between[1] == a)
+}
+
+// Whether two lists differ only in which of each entry's names comes first.
+spec fn is_same_but_for_turns(a: [Measurement], b: [Measurement]) -> Bool {
+  a.size == b.size and every at, entry in a {
+    is_for(b[at], entry.between[0], entry.between[1])
+      and identical(entry.isolation_db, b[at].isolation_db)
+  }
+}
+
+// Whether `measured` has each written entry once, ready for `measured_db` to search.
+spec fn is_tidy_copy(measured: [Measurement], written: [Measurement], antennas: [Antenna]) -> Bool {
+  is_permutation(measured, written.map(entry => tidied(entry, antennas)))
+    and is_searchable(measured)
+}
+
+spec fn is_searchable(measured: [Measurement]) -> Bool {
+  measured.all(entry => entry.between[0] < entry.between[1]) and every i in 0..measured.size {
+    every j in 0..i { measured[j].pair() < measured[i].pair() }
+  }
+}
+
+spec fn tidied(entry: Measurement, antennas: [Antenna]) -> Measurement {
+  (a, b) = (respelled(entry.between[0], antennas), respelled(entry.between[1], antennas))
+  Measurement { ..entry, between: if a < b { [a, b] } else { [b, a] } }
+}
+
+spec fn respelled(typed: Text, antennas: [Antenna]) -> Text {
+  at = antennas.find_where(antenna => appearance(antenna.name) == appearance(typed))
+    else return typed
+  antennas[at].name
 }
