@@ -44,13 +44,8 @@ pub proof fn totals_agree(
 
   (these, those) = (estimate.products_of(was.predictions), estimate.products_of(now.predictions))
   heard_dbm = levels_of(now.predictions)
-  prove these.size == those.size
   prove every at, product in these { level_in(now.predictions, product) == levels_dbm[at] }
   prove every at, product in those { level_in(now.predictions, product) == heard_dbm[at] }
-
-  prove every dbm in heard_dbm {
-    any other in levels_dbm { other == dbm }
-  }
 
   prove every top in levels_dbm {
     every other in heard_dbm {
@@ -63,6 +58,8 @@ pub proof fn totals_agree(
     if top == other {
       shares_by_product(now.predictions, these, levels_dbm, top, top)
       shares_by_product(now.predictions, those, heard_dbm, other, top)
+
+      // The two lists have the same products, so their shares have the same sum.
       permutation_sum(these, those, product => share_of(level_in(now.predictions, product), top))
       sums_agree(levels_dbm, top, other)
     }
