@@ -44,17 +44,25 @@ pub fn of(mast: Site) -> List<Verdict> {
   }
 
   // The estimate can take minutes, so a missing limit is refused first.
-  for listener in estimate.all_listeners(mast.antennas) { _ = limit_of(listener.receiver, mast) }
+  check_limits(mast)
 
   found = estimate.of(mast)
 
   // So `judge` can't fail.
-  prove mast.limit_dbm is not none
-    or estimate.listeners_on(mast.antennas).all(each => each.receiver.limit_dbm is not none)
-  prove mast.limit_dbm is not none
-    or found.receptions.map(each => each.listener).all(each => each.receiver.limit_dbm is not none)
+  proof limits_are_kept(estimate.listeners_on(mast.antennas), found.receptions)
+  prove every reception in found.receptions {
+    mast.limit_dbm is not none or reception.listener.receiver.limit_dbm is not none
+  }
 
   found.receptions.map(reception => judge(mast, found.carriers, reception))
+}
+
+fn check_limits(mast: Site) {
+  claim succeeds
+    == (mast.limit_dbm is not none
+      or estimate.listeners_on(mast.antennas).all(each => each.receiver.limit_dbm is not none))
+
+  for listener in estimate.all_listeners(mast.antennas) { _ = limit_of(listener.receiver, mast) }
 }
 
 fn limit_of(receiver: Receiver, mast: Site) -> Dbm {

@@ -1,5 +1,12 @@
-// The lemma behind `least_cure_db`.
+// The lemmas behind `of` and `least_cure_db`.
 part of verdict
+
+proof fn limits_are_kept(listeners: [estimate.Listener], receptions: [Reception]) {
+  require is_permutation(receptions.map(each => each.listener), listeners)
+
+  claim listeners.all(each => each.receiver.limit_dbm is not none)
+    == receptions.all(each => each.listener.receiver.limit_dbm is not none)
+}
 
 proof fn bracket_is_cure(
   too_little: Int,
