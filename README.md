@@ -56,9 +56,9 @@ The limit is compared with levels after the duplexer and the filter, at the rece
 
 ## The site file
 It's JSON, like [examples/hilltop.json](examples/hilltop.json), with `max_order` (1 to 1,000), a
-list of `antennas`, and an optional `limit_dbm`. A field with no default is required, and an unknown
-one is refused. Write `max_order`, `frequency_hz`, `low_hz` and `high_hz` in digits alone, with no
-point or exponent: `460100000`, and not `460.1e6`.
+list of `antennas`, and an optional `limit_dbm` and [`measured`](#measured-isolation). A field with
+no default is required, and an unknown one is refused. Write `max_order`, `frequency_hz`, `low_hz`
+and `high_hz` in digits alone, with no point or exponent: `460100000`, and not `460.1e6`.
 
 | Antenna | Meaning | Default |
 |-|-|-|
@@ -103,6 +103,25 @@ Each receiver has its own figures, even on a shared antenna. On an antenna with 
 `duplexer_db` changes nothing. [examples/repeater.json](examples/repeater.json) has a repeater
 behind a notch duplexer.
 
+## Measured isolation
+Once the antennas are up, list what you measured between any pairs of them at the top of the site,
+as [examples/measured.json](examples/measured.json) does:
+
+    "measured": [{"between": ["repeater", "west"], "isolation_db": 47.5}]
+
+`between` names two different antennas, in either order, and a pair can be listed only once.
+`isolation_db` is from 0 to 1,000. It takes the place of that pair's free-space loss less the two
+gains, whether it's higher or lower, in both directions and at every frequency. The levels, verdicts
+and advice follow from it, and the pair's Coupling rows say `measured`, and never `near field`.
+
+- **Measure at the antennas' own connectors,** or else take both feeders' losses off the reading.
+  52 dB through feeders that lose 2 dB and 2.5 dB is 47.5.
+- **Enter the least isolation** that you find at any of the two antennas' transmit frequencies.
+
+**The null cap still applies.** If one antenna is in the other's null, as when they're stacked, the
+path gets no more loss than that null's depth, whatever was measured. With 30 dB nulls, a measured
+55 dB counts as 30, and the row says `null cap, from 55.00; measured`.
+
 ## The model
 **Patterns.** An antenna's axis runs along its elements, and is vertical until it's tilted or rolled.
 The dipole is a half-wave one. The others have parabolic beams with vertical sidelobes 15 dB down,
@@ -116,10 +135,10 @@ the peak. In the report, azimuth is clockwise from the boresight, and elevation 
 | `yagi` | 12 | 45° | 55° | 20 dB |
 | `panel` | 16 | 10° | 65° | 25 dB |
 
-**Coupling loss** is free-space loss less both gains, and at least 0 dB. If a path is within 10° of
-either antenna's axis, **its whole loss is capped at that antenna's null depth**, and the report
-says `null cap`. Polarization, feeders and the mast's own metal are ignored. A path under one
-wavelength is marked `near field`, and its figure is rough.
+**Coupling loss** is free-space loss less both gains, and at least 0 dB, unless it was measured. If a
+path is within 10° of either antenna's axis, **its whole loss is capped at that antenna's null
+depth**, and the report says `null cap`. The estimate ignores polarization, feeders and the mast's
+own metal. An estimated path under one wavelength is marked `near field`, and its figure is rough.
 
 **The loss jumps at the null's edge:** a path just outside the null can read tens of dB better than
 one just inside it. For dipoles 10 m apart with 40 dB nulls, going from 9.99° to 10.01° off the axis
@@ -143,16 +162,20 @@ The proofs run from the decoded site to the estimate and the verdicts that are p
 every site, but don't rule out a crash or running out of memory.
 
 Proved:
-- A decoded site is accepted just when its names are unique and no two antennas are in one place.
-- Reordering an accepted site's antennas, transmitters or receivers changes nothing that the report
-  is made from.
+- A decoded site is accepted just when its names are unique, no two antennas are in one place, and
+  each measurement names two different antennas whose pair isn't listed again.
+- Reordering an accepted site's antennas, transmitters, receivers or measurements, or the two names
+  in one, changes nothing that the report is made from.
 - The estimate has each transmitter and each receiver once, on its own antenna.
 - A receiver's list has every product of the site's transmitters that's in its passband, up to
   `max_order`, and no others. No set of signals and coefficients is in it twice.
 - Each one's frequency is exact, and its order is the sum of its coefficients' absolute values.
 - Each list is strongest first. Equal levels go by order, and then by frequency.
-- A path within 10° of an antenna's axis has no more loss than that antenna's null depth. No other
-  path is capped, the cap never adds loss, and no loss is negative.
+- A path within 10° of an antenna's axis has no more loss than that antenna's null depth, even if it
+  was measured. No other path is capped, the cap never adds loss, and no loss is negative.
+- A measured pair's loss before the cap is the file's figure, in both directions and at every
+  frequency. Every other path is just what it would be with no measurements.
+- Whatever the measurements are, each receiver lists the same products.
 - A carrier from another antenna reaches a receiver at its power, less the capped loss and the
   filter. One from its own antenna loses the filter and the duplexer. Neither of those takes
   anything off a carrier in the passband.
@@ -179,7 +202,7 @@ That catches a slip in the code, but that those formulas are the right ones is o
 Only tested:
 - Decoding the JSON, the wording of its refusals, and that the order of its fields doesn't matter.
 - Which ways of typing a name look the same, and so count as one name.
-- The directions, gains and free-space losses, and so a path's loss before the cap.
+- The directions, gains and free-space losses, and so an estimated path's loss before the cap.
 - That turning the whole mast changes no loss. Rounding can still decide a path that's exactly at
   the edge of the room allowed for it, a billionth of a degree from the axis or the null's edge.
 - The printed report: that it shows all of the estimate, its Directions and Coupling tables, its
@@ -190,8 +213,9 @@ Only tested:
   the pass or fail beside each of those, and the exit code.
 
 [test/reference.py](test/reference.py) compares every cell of the report with a separate model, on
-362 sites at orders 1 to 9, and every cell of the verdicts on 241. [test/large.py](test/large.py)
-follows the advice on a site of 40 repeaters. None of it has been compared with measurements.
+542 sites at orders 1 to 9, and every cell of the verdicts on 361. Some of those have
+measurements. [test/large.py](test/large.py) follows the advice on a site of 40 repeaters. None of
+it has been compared with a real mast.
 
 Checked at run time: the file's ranges and the form of its names, that a loss or a total is a number,
 and that each carrier's level and each factorial in the formula is in range. Given those checks,
