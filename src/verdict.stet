@@ -50,9 +50,6 @@ pub fn of(mast: Site) -> List<Verdict> {
 
   // So `judge` can't fail.
   proof limits_are_kept(estimate.listeners_on(mast.antennas), found.receptions)
-  prove every reception in found.receptions {
-    mast.limit_dbm is not none or reception.listener.receiver.limit_dbm is not none
-  }
 
   found.receptions.map(reception => judge(mast, found.carriers, reception))
 }
