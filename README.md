@@ -214,8 +214,8 @@ Only tested:
 
 [test/reference.py](test/reference.py) compares every cell of the report with a separate model, on
 542 sites at orders 1 to 9, and every cell of the verdicts on 361. Some of those have
-measurements. [test/large.py](test/large.py) follows the advice on a site of 40 repeaters. None of
-it has been compared with a real mast.
+measurements. [test/large.py](test/large.py) follows the advice on a site of 40 repeaters, and
+reads a figure for every pair of 400 antennas. None of it has been compared with a real mast.
 
 Checked at run time: the file's ranges and the form of its names, that a loss or a total is a number,
 and that each carrier's level and each factorial in the formula is in range. Given those checks,

@@ -1,6 +1,10 @@
 #!/usr/bin/env python3
-"""Judges 40 repeaters at order 5, and then follows the advice for the worst receiver."""
+"""Judges 40 repeaters at order 5, and then follows the advice for the worst receiver.
+
+Then it reads a measurement for every pair of 400 antennas.
+"""
 import copy
+import itertools
 import json
 import os
 import random
@@ -53,3 +57,24 @@ for off, *expected in outages:
 
 print(f"{sum(map(len, lists))} products took {report_seconds:.1f} s to list, "
       f"and {verdict_seconds:.1f} s to judge")
+
+# These are side by side, so no path is capped.
+site = {"max_order": 1, "antennas": [
+    {"name": f"a{i}", "height_m": 10, "east_m": i, "pattern": "dipole", "null_depth_db": 40,
+     "transmitters": [{"name": f"t{i}", "frequency_hz": 460000000, "power_dbm": 40}]}
+    for i in range(400)]}
+pairs = itertools.combinations([antenna["name"] for antenna in site["antennas"]], 2)
+figures = {frozenset(pair): number / 100 for number, pair in enumerate(pairs)}
+measured = [{"between": rng.sample(sorted(pair), 2), "isolation_db": db}
+            for pair, db in rng.sample(list(figures.items()), len(figures))]
+
+_, estimated_seconds = run(site)
+(_, paths), measured_seconds = run(dict(site, measured=measured))
+assert len(paths) == 2 * len(figures)
+for _, a, b, _, _, loss, note in paths:
+    assert (float(loss), note) == (figures[frozenset((a, b))], "measured"), (a, b, loss, note)
+
+# It takes about half as long again. A scan of the list for each path would take far more.
+assert measured_seconds < 5 * estimated_seconds, (measured_seconds, estimated_seconds)
+print(f"{len(measured)} measurements took {measured_seconds:.1f} s, "
+      f"against {estimated_seconds:.1f} s with none")
