@@ -158,23 +158,26 @@ whole report is held in memory, at about 500 MB for a million products. `--verdi
 long as the report, or half as long again for a receiver with millions of products.
 
 ## What's proved, and what's tested
-The proofs run from the decoded site to the estimate and the verdicts that are printed. They cover
-every site, but don't rule out a crash or running out of memory.
+What's proved holds for every site. The proofs start after the JSON is decoded, and they stop
+before anything is printed. They don't rule out a crash, a long wait or running out of memory.
 
 Proved:
-- A decoded site is accepted just when its names are unique, no two antennas are in one place, and
-  each measurement names two different antennas whose pair isn't listed again.
+- A decoded site is accepted just when no name is used twice for the same kind of thing, no two
+  antennas are in one place, and each measurement names two different antennas whose pair isn't
+  listed again.
 - Reordering an accepted site's antennas, transmitters, receivers or measurements, or the two names
   in one, changes nothing that the report is made from.
-- The estimate has each transmitter and each receiver once, on its own antenna.
+- Each transmitter and each receiver is counted once, on its own antenna.
 - A receiver's list has every product of the site's transmitters that's in its passband, up to
   `max_order`, and no others. No set of signals and coefficients is in it twice.
 - Each one's frequency is exact, and its order is the sum of its coefficients' absolute values.
 - Each list is strongest first. Equal levels go by order, and then by frequency.
 - A path within 10° of an antenna's axis has no more loss than that antenna's null depth, even if it
-  was measured. No other path is capped, the cap never adds loss, and no loss is negative.
+  was measured. No loss is negative.
+- An estimated path is capped only in such a null, and the cap never adds loss.
 - A measured pair's loss before the cap is the file's figure, in both directions and at every
-  frequency. Every other path is just what it would be with no measurements.
+  frequency. Outside a null it's also the final loss, but that's only tested.
+- A path that wasn't measured is just what it would be with no measurements.
 - Whatever the measurements are, each receiver lists the same products.
 - A carrier from another antenna reaches a receiver at its power, less the capped loss and the
   filter. One from its own antenna loses the filter and the duplexer. Neither of those takes
@@ -182,18 +185,20 @@ Proved:
 - A product's level is the formula's, or its weakest carrier's if that's lower, and it's marked as
   saturated just then. It's never above the power of a transmitter in it.
 - Raising a receiver's `duplexer_db` lists the same products, makes none stronger, and leaves the
-  level of any that's made only of other antennas' carriers. That takes the transmitters to be
-  numbered as before, which is only tested.
+  level of any that's made only of other antennas' carriers.
 - Verdicts are refused just when a receiver has no limit. Otherwise each receiver gets one, against
   its own limit or else the site's, and fails just when its total is above that.
 - A total counts each of the receiver's products once, and is never below any of them. So a receiver
   never passes while one of them is above its limit.
 - With its More filter figure added to `rejection_db`, a receiver passes, and with 1 dB less it
-  fails. With `no help`, it fails with the most that could be added. That takes the decimal addition
-  to be right, and the transmitters to be numbered as before, which are only tested.
-- A failing receiver has a row for just the transmitters in its products, and each row has the count
-  and total of the products that don't use that transmitter. That taking it out of the file leaves
-  just those products, at the same levels, is only tested.
+  fails. With `no help`, it fails with the most that could be added. That no smaller figure would
+  pass, and that the program adds the two figures as you would, are only tested.
+- For each transmitter in a failing receiver's products, and no other, the program finds the count
+  and total of the products that don't use it. That taking it out of the file leaves just those
+  products, at the same levels, is only tested.
+
+The rules for `duplexer_db` and More filter compare two runs. They assume that editing a receiver
+leaves the transmitters in the same order, which is only tested.
 
 The prover can't do trigonometry or logarithms. So the angle from the axis, the level's formula and
 the sum of powers are each written out a second time in the claims, and the code is proved to match.
@@ -203,12 +208,11 @@ Only tested:
 - Decoding the JSON, the wording of its refusals, and that the order of its fields doesn't matter.
 - Which ways of typing a name look the same, and so count as one name.
 - The directions, gains and free-space losses, and so an estimated path's loss before the cap.
-- That turning the whole mast changes no loss. Rounding can still decide a path that's exactly at
-  the edge of the room allowed for it, a billionth of a degree from the axis or the null's edge.
-- The printed report: that it shows all of the estimate, its Directions and Coupling tables, its
-  notes, the order of its antennas, transmitters and receivers, and that each formula can be read in
-  just one way.
-- That no filter figure below those that were tried would pass, so that More filter is the least.
+- That turning the whole mast changes no loss. Rounding can still change a path that's almost
+  exactly a billionth of a degree off the axis, or that far outside the null.
+- The printed report: that it shows every product, its Directions and Coupling tables, its notes,
+  the order of its antennas, transmitters and receivers, and that each formula can be read in just
+  one way.
 - The printed verdicts: their margins, the order of their rows, which five transmitters are shown,
   the pass or fail beside each of those, and the exit code.
 
@@ -217,6 +221,6 @@ Only tested:
 measurements. [test/large.py](test/large.py) follows the advice on a site of 40 repeaters, and
 reads a figure for every pair of 400 antennas. None of it has been compared with a real mast.
 
-Checked at run time: the file's ranges and the form of its names, that a loss or a total is a number,
-and that each carrier's level and each factorial in the formula is in range. Given those checks,
-every product's level is proved to be a finite number.
+Checked on every run: the file's ranges and the form of its names, that each loss and total is a
+number, and that the figures that go into each level are in range. Given those checks, every
+product's level is proved to be a finite number.
