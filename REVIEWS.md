@@ -72,3 +72,57 @@ a 12.5 kHz receiver at 154 MHz whose limit is -119 dBm. The order is 3.
 One sentence said more than its claims. For a measured pair, `coupling.on` claims the loss before
 the cap, but not that the final loss equals it outside a null. `between` claims that, but a slip in
 the line that joins them would leave every claim true. The code is right today, and is tested.
+
+## 2027-01-07, of 6905b64, a second look
+I found no new bug. The code hasn't changed since the review above, so its bug and its seven cases
+still stand. I didn't check what's called proved.
+
+### For the owner to decide
+The program follows README.md and NOTES.md in each of these, but each could hurt a user. Unless it
+says otherwise, the site has two dipoles with 30 dB nulls, level and 3 m apart. One sends 47 dBm at
+155 and 156 MHz, and the other has a 12.5 kHz receiver at 154 MHz whose limit is -119 dBm. The order
+is 3. That receiver fails by 144 dB.
+
+1. **A slip in units gives a pass.** Type the transmitters in MHz, as `"frequency_hz": 155` and
+   `156`, and `--verdict` says `pass`, with no products and exit 0. The report shows `0.000155` MHz
+   and a free-space loss of -94.20 dB, but `--verdict` shows neither. A limit of `119`, with its
+   minus sign left off, passes too.
+2. **Long antennas get their far-field pattern close up, with no note.** Take two collinears, sending
+   at 461 and 462 MHz to a 460 MHz receiver that has a 30 dB filter. Level, the loss is 19 dB, and the
+   receiver fails by 73 dB. Raise one by 1 m, and the loss is 49 dB, and it passes by 18 dB. A
+   collinear with that gain is over 2 m long, so the two are still side by side, and its beam hasn't
+   formed at 3 m. `near field` marks only paths under one wavelength, which is 0.65 m here.
+3. **A pass can rest on an intercept that nobody entered.** With a 55 dB filter and no
+   `intercept_dbm`, the receiver passes by 9.55 dB. If its real intercept is -10 dBm, it fails by
+   50.45 dB. README.md gives the default of 20, but no output shows it, and README.md's advice on data
+   sheets doesn't cover this figure.
+4. **Right-to-left names make a formula read as another product.** Name the transmitters with the
+   Hebrew letters U+05D0 and U+05D1, shown here as X and Y. The bytes say `2*X - Y`, which is right.
+   But FriBidi lays that line out as `2*Y - X`, as would any terminal or editor that follows Unicode's
+   rules. A row that starts with such a name has its figures in reverse order under the headings,
+   so a verdict's More filter figure comes first. The marks that would stop this are refused in names.
+5. **A simplex radio can never pass.** Add its own 47 dBm transmitter at 154 MHz to the receiver's
+   antenna, and give the receiver a 30 dB filter. It gets `no help`, whatever its `duplexer_db`,
+   though it never sends while it listens. That hides the real advice, which is 22 dB more filter.
+   Leaving the transmitter out would hide its products from the site's other receivers.
+6. **More filter doesn't say how close the carriers are.** The advice is 52 dB. With the transmitters
+   at 154.0125 and 154.025 MHz it's still 52 dB, though the nearer one is just 6.25 kHz outside the
+   passband, where no cavity filter could give that.
+
+### What I tried
+- The levels of 287 products of three carriers, at orders 1 to 7, against a simulated power-law
+  mixer that doesn't use README.md's formula. All agree to the printed digit.
+- 2,000 masts with stacked, tilted and rolled antennas. I moved each one and turned it by a random
+  angle, half of them about a slanted axis. No loss changed by more than its last printed digit.
+- 20,000 copies of two examples with random edits. There was no panic or NaN, and each refusal was
+  one line. I stopped the 26 whose order had become 360. Those four transmitters take 14 s at order
+  200, which is the growth that README.md warns of.
+- Names in Chinese, Persian, Hindi and Thai, and with emoji, quotes and accents. Numbers with up to
+  100,000 digits or huge exponents. A point in a frequency, after a byte-order mark.
+- Input from a terminal, a named pipe and a non-blocking pipe, and output to a non-blocking pipe. A
+  writer and a reader that each stall for over five minutes. Nothing was lost.
+- SIGINT, SIGTERM and SIGHUP, while it's computing and while it's printing. Each ends it at once.
+- A report of 4.7 GB, 1,000 antennas, 1,000 transmitters with 1,000 wide receivers, cellular
+  bandwidths at order 9, and four to ten transmitters at orders 13 to 101. On the ten sites where
+  I timed both, `--verdict` took at most a third longer than the report.
+- All 24 cases in examples.jsonl and ticket.jsonl, for their exit codes and any expected output.
