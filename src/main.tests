@@ -414,6 +414,36 @@ test "a bad measurement is a mistake in the site" with scenarios {
   })
 }
 
+// Level and 3 m apart, so 2*A - B fails the receiver by 144 dB.
+const two_dipoles = """
+  \{"max_order": 3, "limit_dbm": -119, "antennas": [
+    \{"name": "tx", "height_m": 30, "pattern": "dipole", "null_depth_db": 30, "transmitters": [
+      \{"name": "A", "frequency_hz": 155000000, "power_dbm": 47},
+      \{"name": "B", "frequency_hz": 156000000, "power_dbm": 47}]},
+    \{"name": "rx", "east_m": 3, "height_m": 30, "pattern": "dipole", "null_depth_db": 30,
+      "receivers": [\{"name": "R", "low_hz": 153993750, "high_hz": 154006250}]}]}
+  """
+
+test "a slip in units is a mistake in the site, with or without --verdict" with scenarios {
+  in_hertz = "is in hertz, and must be at least 100000"
+  (source, message) = each(
+    (two_dipoles.replace("000000,", ","), "antennas[0].transmitters[0].frequency_hz: {in_hertz}"),
+    (
+      two_dipoles.replace("153993750", "99000").replace("154006250", "99999"),
+      "antennas[1].receivers[0].high_hz: {in_hertz}",
+    ),
+    (
+      two_dipoles.replace("-119", "119"),
+      "limit_dbm: must be at most 0. Is its minus sign missing?",
+    ),
+  )
+
+  with_tool(() => {
+    expect run_command(each("-", "--verdict -"), input: source)
+      == CommandResult { exit_code: 1, stderr: "mastmix: {message}\n" }
+  })
+}
+
 // Few frequencies and powers make ties, which is where the file's order could show through. Names
 // are unique, but in no order and of both cases.
 type Channel = Int where 10 <= it <= 14
