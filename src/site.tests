@@ -3,9 +3,9 @@ import random
 const sample = """
   \{"max_order": 3, "antennas": [
     \{"name": "top", "height_m": 30, "pattern": "dipole", "null_depth_db": 35,
-      "receivers": [\{"name": "R", "low_hz": 100, "high_hz": 200}]},
+      "receivers": [\{"name": "R", "low_hz": 100, "high_hz": 200000}]},
     \{"name": "low", "height_m": 20, "east_m": 0.5, "pattern": "panel", "null_depth_db": 25,
-      "transmitters": [\{"name": "T", "frequency_hz": 150, "power_dbm": 40}]}
+      "transmitters": [\{"name": "T", "frequency_hz": 150000, "power_dbm": 40}]}
   ]}
   """
 
@@ -19,7 +19,7 @@ fn refusal(source: Str) -> Text {
 fn refusal_with(before: Str, after: Str) -> Text { refusal(sample.replace(before, after)) }
 
 fn refusal_with_duplexer(value: Str) -> Text {
-  refusal_with("200", "200, \"duplexer_db\": {value}")
+  refusal_with("200000", "200000, \"duplexer_db\": {value}")
 }
 
 test "a site is read with its defaults, and its antennas are sorted" {
@@ -32,7 +32,7 @@ test "a site is read with its defaults, and its antennas are sorted" {
       east_m: 0.5,
       pattern: :panel,
       null_depth_db: 25.0,
-      transmitters: [Transmitter { name: "T", frequency_hz: 150, power_dbm: 40.0 }],
+      transmitters: [Transmitter { name: "T", frequency_hz: 150_000, power_dbm: 40.0 }],
     },
     Antenna {
       name: "top",
@@ -40,7 +40,13 @@ test "a site is read with its defaults, and its antennas are sorted" {
       pattern: :dipole,
       null_depth_db: 35.0,
       receivers: [
-        Receiver { name: "R", low_hz: 100, high_hz: 200, intercept_dbm: 20.0, rejection_db: 0.0 },
+        Receiver {
+          name: "R",
+          low_hz: 100,
+          high_hz: 200_000,
+          intercept_dbm: 20.0,
+          rejection_db: 0.0,
+        },
       ],
     },
   ]
@@ -48,14 +54,14 @@ test "a site is read with its defaults, and its antennas are sorted" {
 
 test "a bad value is refused, with its place" {
   transmitter = "antennas[1].transmitters[0]"
-  expect refusal_with("150", "150.5") == "{transmitter}.frequency_hz: {use_digits}"
-  expect refusal_with("150", "0") == "{transmitter}.frequency_hz: must be 1 to 3000000000000"
+  expect refusal_with("150000", "150.5") == "{transmitter}.frequency_hz: {use_digits}"
+  expect refusal_with("150000", "0") == "{transmitter}.frequency_hz: must be 1 to 3000000000000"
   expect refusal_with("40", `"NaN"`) == "{transmitter}.power_dbm: must be a finite number"
   expect refusal_with(`"T"`, each(`"T\n"`, `""`, `"T "`, `"T\u00a0"`, `"\u3000"`))
     == "{transmitter}.name: must be printable text, with no space at either end"
   expect refusal_with(`"max_order": 3`, `"max_order": 0`) == "max_order: must be 1 to 1000"
   expect refusal_with("35", "-35") == "antennas[0].null_depth_db: must be 0.0 to 1000.0"
-  expect refusal_with("200", "99") == "antennas[0].receivers[0]: low_hz is above high_hz"
+  expect refusal_with("100", "200001") == "antennas[0].receivers[0]: low_hz is above high_hz"
   expect refusal_with("panel", "dish")
     == "antennas[1].pattern: must be dipole, collinear, yagi or panel"
 }
@@ -71,7 +77,7 @@ test "a duplexer's figure is a number from 0 to 1,000" {
 
 test "a limit is a number from -1,000 to 1,000, on a receiver or at the top" {
   (before, place) =
-    each(("200", "antennas[0].receivers[0].limit_dbm"), (`"max_order": 3`, "limit_dbm"))
+    each(("200000", "antennas[0].receivers[0].limit_dbm"), (`"max_order": 3`, "limit_dbm"))
   (value, problem) = each(
     ("-1000.01", "must be -1000.0 to 1000.0"),
     ("1000.01", "must be -1000.0 to 1000.0"),
@@ -86,6 +92,44 @@ test "a limit is a number from -1,000 to 1,000, on a receiver or at the top" {
   }
 }
 
+test "a frequency is accepted just from 100 kHz to 3 THz, and a smaller one is told its unit" (
+  drawn: Int,
+  near_edge: i8,
+) {
+  (before, place) = each(
+    ("150000", "antennas[1].transmitters[0].frequency_hz"),
+    ("200000", "antennas[0].receivers[0].high_hz"),
+  )
+
+  hertz = each(drawn, drawn % 100_000, 100_000 + Int(near_edge), 3_000_000_000_000 + Int(near_edge))
+  expect refusal_with(before, "{hertz}")
+    == if hertz < 100_000 {
+      "{place}: is in hertz, and must be at least 100000"
+    } else if hertz > 3_000_000_000_000 {
+      "{place}: must be at most 3000000000000"
+    } else {
+      "accepted"
+    }
+}
+
+type Figure = F64 where -5000.0 <= it <= 5000.0
+
+test "a limit is accepted just from -1,000 to 0, and a higher one is asked for its sign" (
+  drawn: Figure,
+) {
+  (before, place) =
+    each(("200000", "antennas[0].receivers[0].limit_dbm"), (`"max_order": 3`, "limit_dbm"))
+  dbm = each(drawn, -drawn)
+  expect refusal_with(before, "{before}, \"limit_dbm\": {dbm}")
+    == if dbm > 0.0 {
+      "{place}: must be at most 0. Is its minus sign missing?"
+    } else if dbm < -1000.0 {
+      "{place}: must be at least -1000"
+    } else {
+      "accepted"
+    }
+}
+
 test "a misspelled or missing field is refused, and so is broken JSON" {
   expect refusal_with("east_m", "west_m").starts_with("antennas[1].west_m: line 4")
   expect refusal_with(`, "null_depth_db": 35`, "") == "antennas[0].null_depth_db: is needed"
@@ -97,9 +141,9 @@ test "a name can't be used twice" {
   expect refusal_with(`"low"`, `"top"`) == `two antennas are named "top"`
   expect refusal_with(
     `35,`,
-    `35, "transmitters": [{"name": "T", "frequency_hz": 9, "power_dbm": 1}],`,
+    `35, "transmitters": [{"name": "T", "frequency_hz": 900000, "power_dbm": 1}],`,
   ) == `two transmitters are named "T"`
-  expect refusal_with(`25,`, `25, "receivers": [{"name": "R", "low_hz": 9, "high_hz": 9}],`)
+  expect refusal_with(`25,`, `25, "receivers": [{"name": "R", "low_hz": 9, "high_hz": 900000}],`)
     == `two receivers are named "R"`
 }
 
@@ -125,8 +169,8 @@ fn refusal_of_names(kind: Str, first: Str, second: Str) -> Text {
   source = match kind {
     "antennas" => sample.replace(`"top"`, "FIRST").replace(`"low"`, "SECOND")
     "transmitters" =>
-      sample.replace(`"T"`, `FIRST, "frequency_hz": 150, "power_dbm": 40}, {"name": SECOND`)
-    else => sample.replace(`"R"`, `FIRST, "low_hz": 100, "high_hz": 200}, {"name": SECOND`)
+      sample.replace(`"T"`, `FIRST, "frequency_hz": 150000, "power_dbm": 40}, {"name": SECOND`)
+    else => sample.replace(`"R"`, `FIRST, "low_hz": 100, "high_hz": 200000}, {"name": SECOND`)
   }
 
   refusal(source.replace("FIRST", json.quote(first)).replace("SECOND", json.quote(second)))
@@ -214,9 +258,9 @@ test "a whole number's field asks for digits just when it has a point or an expo
 ) {
   (parent, field, value) = each(
     ("", "max_order", 3),
-    ("antennas[1].transmitters[0].", "frequency_hz", 150),
+    ("antennas[1].transmitters[0].", "frequency_hz", 150_000),
     ("antennas[0].receivers[0].", "low_hz", 100),
-    ("antennas[0].receivers[0].", "high_hz", 200),
+    ("antennas[0].receivers[0].", "high_hz", 200_000),
   )
 
   gap = if is_spaced { " \n\t" } else { "" }
@@ -235,13 +279,13 @@ test "no other field asks for digits" (numeral: Numeral) {
 }
 
 test "a mistake that digits wouldn't mend keeps its own message" {
-  expect refusal_with("150", each(`"1.5e2"`, "true", "[1.5]"))
+  expect refusal_with("150000", each(`"1.5e2"`, "true", "[1.5]"))
     == "antennas[1].transmitters[0].frequency_hz: must be a whole number"
   expect refusal_with(`"max_order": 3`, `"max_order": 3, "max_order": 3.0`)
     == "max_order: appears twice"
-  expect refusal_with("200", "200, \"{each("frequency_hz", "max_order", "low_hz2")}\": 1.5")
+  expect refusal_with("200000", "200000, \"{each("frequency_hz", "max_order", "low_hz2")}\": 1.5")
     .contains("isn't allowed here")
-  expect refusal_with("150", each("150.", ".5", "15e")).starts_with("must be JSON")
+  expect refusal_with("150000", each("150.", ".5", "15e")).starts_with("must be JSON")
 }
 
 test "digits are asked for after a byte-order mark, or a name with an escape" {
