@@ -28,7 +28,7 @@ stacked, and such a pair gains nothing from a good measurement.
     the count, total and verdict of that row.
 12. A total leaves out none of the report's products, so a receiver never passes while one of them
     is above its limit.
-13. Without `--verdict`, limits change neither the report nor the exit code.
+13. Without `--verdict`, limits that are in range change neither the report nor the exit code.
 14. A measurement changes no path but those between its two antennas, and never changes which
     products are listed.
 15. A site with no measurements gets the report, verdicts and exit code that it got before there was
@@ -49,6 +49,8 @@ stacked, and such a pair gains nothing from a good measurement.
 - A number with a point or an exponent in `frequency_hz`, `low_hz`, `high_hz` or `max_order` is
   refused with its place and the advice to use digits alone, even if it's whole or out of range. One
   that isn't JSON at all, such as `460.` or `.5`, is a syntax error.
+- A `frequency_hz` or `high_hz` under 100,000 is refused with its place and a reminder that it's in
+  hertz. A `limit_dbm` above 0 is refused with its place, and asked if its minus sign is missing.
 - Two antennas in exactly the same place are refused, since there's no direction between them.
 - A name can't be empty, hold a control character, or start or end with a space of any kind.
   Invisible characters don't count, so they can't fill a name or hide such a space.

@@ -20,8 +20,8 @@ line or a file that can't be read, 3 if output was lost, and 4 if a receiver fai
 closed pipe, as with `| head`, ends it quietly with 141.
 
 ## Verdicts
-Give each receiver a `limit_dbm`, or put one at the top of the site for all that have none. Then
-`tmp/main --verdict examples/repeater.json` prints this in place of the report:
+Give each receiver a `limit_dbm`, or put one at the top of the site for all that have none. Either is
+from -1,000 to 0. Then `tmp/main --verdict examples/repeater.json` prints this in place of the report:
 
     Verdicts, up to order 3
     Receiver  Products  Total dBm  Limit dBm  Margin dB  More filter dB  Verdict
@@ -60,6 +60,9 @@ list of `antennas`, and an optional `limit_dbm` and [`measured`](#measured-isola
 no default is required, and an unknown one is refused. Write `max_order`, `frequency_hz`, `low_hz`
 and `high_hz` in digits alone, with no point or exponent: `460100000`, and not `460.1e6`.
 
+A frequency that was typed in MHz is refused, and so is a limit without its minus sign. **A figure
+in kHz can still get through,** since `155000` is read as 155 kHz, and it can give a false pass.
+
 | Antenna | Meaning | Default |
 |-|-|-|
 | `name` | Unique among the antennas | |
@@ -75,17 +78,17 @@ and `high_hz` in digits alone, with no point or exponent: `460100000`, and not `
 | Transmitter | Meaning | Default |
 |-|-|-|
 | `name` | Unique among all transmitters | |
-| `frequency_hz` | Whole hertz, up to 3 THz | |
+| `frequency_hz` | Whole hertz, from 100,000 to 3 THz | |
 | `power_dbm` | Power into the antenna | |
 
 | Receiver | Meaning | Default |
 |-|-|-|
 | `name` | Unique among all receivers | |
-| `low_hz`, `high_hz` | The passband, including both edges | |
+| `low_hz`, `high_hz` | The passband, including both edges, up to 3 THz. `low_hz` is at least 1, and `high_hz` at least 100,000 | |
 | `intercept_dbm` | The front end's input intercept point, used for every order | 20 |
 | `rejection_db` | What its filter takes off each carrier outside the passband, from any antenna | 0 |
 | `duplexer_db` | What such a carrier also loses if it's sent from this antenna, 0 to 1,000 | 0 |
-| `limit_dbm` | The most interference it can bear, -1,000 to 1,000. Only `--verdict` needs one | the site's |
+| `limit_dbm` | The most interference it can bear, -1,000 to 0. Only `--verdict` needs one | the site's |
 
 **Which figure goes where.** Enter each as a positive number.
 - `duplexer_db` is the duplexer's *TX-to-RX isolation* at the transmit frequency, which a data sheet

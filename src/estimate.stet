@@ -82,7 +82,7 @@ fn receive(mast: Site, carriers: [Carrier], listener: Listener) -> Reception {
     is_within_null_depths(result.carriers_dbm[at], mast.antennas, carrier, listener)
   }
 
-  frequencies = carriers.map(carrier => carrier.transmitter.frequency_hz)
+  frequencies: List<Hertz> = carriers.map(carrier => carrier.transmitter.frequency_hz)
   incidents_dbm = carriers.map(carrier => incident_dbm(mast, carrier, listener))
   carriers_dbm = inputs_dbm(incidents_dbm, carriers, listener)
   prove every at, carrier in carriers {
@@ -242,7 +242,7 @@ pub proof fn measurements_hide_nothing(before: Site, after: Site) {
   }
 
   if of(before) returns was and of(after) returns now {
-    frequencies = was.carriers.map(carrier => carrier.transmitter.frequency_hz)
+    frequencies: List<Hertz> = was.carriers.map(carrier => carrier.transmitter.frequency_hz)
     prove every at, reception in was.receptions {
       is_permutation(
         products_of(reception.predictions),
@@ -285,7 +285,7 @@ pub spec fn are_shapes_of(shapes_db: [F64], predictions: [Prediction]) -> Bool {
 // Whether this is what its receiver should be told, given the site's carriers.
 pub spec fn is_right(reception: Reception, mast: Site, carriers: [Carrier]) -> Bool {
   Reception { listener, incidents_dbm, carriers_dbm, predictions } = reception
-  frequencies = carriers.map(carrier => carrier.transmitter.frequency_hz)
+  frequencies: List<Hertz> = carriers.map(carrier => carrier.transmitter.frequency_hz)
   has_right_products(predictions, frequencies, mast.max_order, listener.receiver)
     and is_strongest_first(predictions)
     and incidents_dbm.size == carriers.size

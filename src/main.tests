@@ -98,7 +98,7 @@ test "--verdict exits with 4 just when a receiver fails" with scenarios {
 test "--verdict needs a limit for each receiver, even one with no products" with scenarios {
   source = example.replace(
     `"rejection_db": 25}`,
-    `"rejection_db": 25, "limit_dbm": -119}, {"name": "idle", "low_hz": 9, "high_hz": 9}`,
+    `"rejection_db": 25, "limit_dbm": -119}, {"name": "idle", "low_hz": 900000, "high_hz": 900000}`,
   )
 
   advice = "needs a limit_dbm, of its own or at the top of the site"
@@ -201,14 +201,16 @@ test "more filter allows for saturation, and for the filter that's already there
       \{"name": "only", "height_m": 30, "pattern": "dipole", "null_depth_db": 40,
         "transmitters": [
           \{"name": "police", "frequency_hz": 155000000, "power_dbm": 47},
-          \{"name": "roads", "frequency_hz": 156000000, "power_dbm": 44}],
+          \{"name": "roads", "frequency_hz": 156000000, "power_dbm": 44},
+          \{"name": "beacon", "frequency_hz": 100000, "power_dbm": 0}],
         "receivers": [
-          \{"name": "near", "low_hz": 153993750, "high_hz": 154006250, "limit_dbm": 30.5},
+          \{"name": "near", "low_hz": 153993750, "high_hz": 154006250, "limit_dbm": 0},
           \{"name": "far", "low_hz": 153993750, "high_hz": 154006250, "limit_dbm": -119.5},
           \{"name": "capped", "low_hz": 153993750, "high_hz": 154006250, "limit_dbm": -900,
             "intercept_dbm": -1000, "rejection_db": 900.5},
           \{"name": "beyond", "low_hz": 153993750, "high_hz": 154006250, "limit_dbm": -960,
-            "intercept_dbm": -1000, "rejection_db": 900.5}]}
+            "intercept_dbm": -1000, "rejection_db": 900.5},
+          \{"name": "low", "low_hz": 1, "high_hz": 100000, "limit_dbm": 0}]}
     ]}
     """
 
@@ -217,8 +219,9 @@ test "more filter allows for saturation, and for the filter that's already there
     Receiver  Products  Total dBm  Limit dBm  Margin dB  More filter dB  Verdict
     far              1      44.00    -119.50    -163.50              73  fail
     beyond           1    -856.50    -960.00    -103.50         no help  fail
+    near             1      44.00       0.00     -44.00              33  fail
     capped           1    -856.50    -900.00     -43.50              44  fail
-    near             1      44.00      30.50     -13.50              14  fail
+    low              1       0.00       0.00       0.00               0  pass
 
     Receiver far, with one transmitter off
     Transmitter  Products  Total dBm  Verdict
@@ -230,12 +233,12 @@ test "more filter allows for saturation, and for the filter that's already there
     police              0          -  pass
     roads               0          -  pass
 
-    Receiver capped, with one transmitter off
+    Receiver near, with one transmitter off
     Transmitter  Products  Total dBm  Verdict
     police              0          -  pass
     roads               0          -  pass
 
-    Receiver near, with one transmitter off
+    Receiver capped, with one transmitter off
     Transmitter  Products  Total dBm  Verdict
     police              0          -  pass
     roads               0          -  pass
@@ -426,15 +429,17 @@ const two_dipoles = """
 
 test "a slip in units is a mistake in the site, with or without --verdict" with scenarios {
   in_hertz = "is in hertz, and must be at least 100000"
+  no_minus = "must be at most 0. Is its minus sign missing?"
   (source, message) = each(
     (two_dipoles.replace("000000,", ","), "antennas[0].transmitters[0].frequency_hz: {in_hertz}"),
     (
       two_dipoles.replace("153993750", "99000").replace("154006250", "99999"),
       "antennas[1].receivers[0].high_hz: {in_hertz}",
     ),
+    (two_dipoles.replace("-119", "119"), "limit_dbm: {no_minus}"),
     (
-      two_dipoles.replace("-119", "119"),
-      "limit_dbm: must be at most 0. Is its minus sign missing?",
+      two_dipoles.replace(`"R"`, `"R", "limit_dbm": 30.5`),
+      "antennas[1].receivers[0].limit_dbm: {no_minus}",
     ),
   )
 
@@ -596,7 +601,7 @@ test "a measurement changes no other path, and no list's products" (
   }
 }
 
-type Limit = Int where -200 <= it <= 40
+type Limit = Int where -200 <= it <= 0
 
 // The verdict of the receiver that's at this position in order of name.
 fn verdict_from_file(mast: Site, at: Int) -> verdict.Verdict {

@@ -14,7 +14,7 @@ test "rounding noise doesn't show as a sign" {
 
 fn carriers_named(names: [Text]) -> List<Carrier> {
   names.map(name => Carrier {
-    transmitter: Transmitter { name, frequency_hz: 1, power_dbm: 0.0 },
+    transmitter: Transmitter { name, frequency_hz: 100_000, power_dbm: 0.0 },
     antenna: 0,
   })
 }
@@ -104,7 +104,7 @@ test "whatever the names, a formula reads back as its own product" (drawn: Parts
 }
 
 test "an empty section says so" {
-  receiver = Receiver { name: "R", low_hz: 1, high_hz: 2 }
+  receiver = Receiver { name: "R", low_hz: 1, high_hz: 100_000 }
   mast = Site {
     max_order: 3,
     antennas: [Antenna { ..dipole_at(0.0, 0.0, 9.0), receivers: [receiver] }],
@@ -117,7 +117,7 @@ test "an empty section says so" {
     "Coupling",
     "None.",
     "",
-    "Receiver R on dipole, 0.000001 to 0.000002 MHz, up to order 3",
+    "Receiver R on dipole, 0.000001 to 0.100000 MHz, up to order 3",
     "None.",
   ]
 }
@@ -179,7 +179,7 @@ test "any pair of antennas gets a report of finite numbers" (a: Antenna, b: Ante
 test "the smallest gap between antennas still gives finite numbers" {
   sender = Antenna {
     ..dipole_at(5e-324, 0.0, 0.0),
-    transmitters: [Transmitter { name: "A", frequency_hz: 1, power_dbm: 0.0 }],
+    transmitters: [Transmitter { name: "A", frequency_hz: 100_000, power_dbm: 0.0 }],
   }
 
   report = of(Site { max_order: 1, antennas: [sender, dipole_at(0.0, 0.0, 0.0)] })

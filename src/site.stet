@@ -12,6 +12,16 @@ pub type Degrees = F64 where -360.0 <= it <= 360.0
 pub type Dbm = F64 where -1000.0 <= it <= 1000.0
 pub type LossDb = F64 where 0.0 <= it <= 1000.0
 
+// These two refuse a slip in units, which would give a false pass: a frequency in MHz, and a limit
+// without its sign.
+pub type RadioHertz = Int
+  where it >= 100_000, "is in hertz, and must be at least 100000",
+    it <= 3_000_000_000_000, "must be at most 3000000000000"
+
+pub type LimitDbm = F64
+  where it <= 0.0, "must be at most 0. Is its minus sign missing?",
+    it >= -1000.0, "must be at least -1000"
+
 pub type Name = Text where is_name(it), "must be printable text, with no space at either end"
 
 fn is_name(text: Str) -> Bool {
@@ -32,16 +42,16 @@ fn appearance(name: Str) -> Text {
   unicode.nfd(shown)
 }
 
-pub data Transmitter { name: Name, frequency_hz: Hertz, power_dbm: Dbm }
+pub data Transmitter { name: Name, frequency_hz: RadioHertz, power_dbm: Dbm }
 
 pub data Receiver {
   name: Name,
   low_hz: Hertz,
-  high_hz: Hertz,
+  high_hz: RadioHertz,
   intercept_dbm: Dbm = 20.0,
-  rejection_db: LossDb = 0.0,  // What its filter takes off a carrier outside the passband.
-  duplexer_db: LossDb = 0.0,   // What such a carrier also loses if it's from the same antenna.
-  limit_dbm: Dbm? = none,      // The most interference that it can bear.
+  rejection_db: LossDb = 0.0,   // What its filter takes off a carrier outside the passband.
+  duplexer_db: LossDb = 0.0,    // What such a carrier also loses if it's from the same antenna.
+  limit_dbm: LimitDbm? = none,  // The most interference that it can bear.
 } where low_hz <= high_hz, "low_hz is above high_hz"
 
 pub Receiver is Json { null_is_none = false }
@@ -68,7 +78,7 @@ pub data Measurement { between: TwoNames, isolation_db: LossDb }
 pub data Site {
   max_order: MaxOrder,
   antennas: List<Antenna>,
-  limit_dbm: Dbm? = none,  // The limit of each receiver that has none of its own.
+  limit_dbm: LimitDbm? = none,  // The limit of each receiver that has none of its own.
   measured: List<Measurement> = [],
 }
 

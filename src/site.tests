@@ -55,7 +55,9 @@ test "a site is read with its defaults, and its antennas are sorted" {
 test "a bad value is refused, with its place" {
   transmitter = "antennas[1].transmitters[0]"
   expect refusal_with("150000", "150.5") == "{transmitter}.frequency_hz: {use_digits}"
-  expect refusal_with("150000", "0") == "{transmitter}.frequency_hz: must be 1 to 3000000000000"
+  expect refusal_with("150000", "0")
+    == "{transmitter}.frequency_hz: is in hertz, and must be at least 100000"
+  expect refusal_with("100", "0") == "antennas[0].receivers[0].low_hz: must be 1 to 3000000000000"
   expect refusal_with("40", `"NaN"`) == "{transmitter}.power_dbm: must be a finite number"
   expect refusal_with(`"T"`, each(`"T\n"`, `""`, `"T "`, `"T\u00a0"`, `"\u3000"`))
     == "{transmitter}.name: must be printable text, with no space at either end"
@@ -75,19 +77,20 @@ test "a duplexer's figure is a number from 0 to 1,000" {
   expect refusal_with_duplexer("null") == "{place}: is null"
 }
 
-test "a limit is a number from -1,000 to 1,000, on a receiver or at the top" {
+test "a limit is a number from -1,000 to 0, on a receiver or at the top" {
   (before, place) =
     each(("200000", "antennas[0].receivers[0].limit_dbm"), (`"max_order": 3`, "limit_dbm"))
   (value, problem) = each(
-    ("-1000.01", "must be -1000.0 to 1000.0"),
-    ("1000.01", "must be -1000.0 to 1000.0"),
+    ("-1000.01", "must be at least -1000"),
+    ("0.01", "must be at most 0. Is its minus sign missing?"),
+    ("1000.01", "must be at most 0. Is its minus sign missing?"),
     (`"-119"`, "must be a number"),
     (`"NaN"`, "must be a finite number"),
     ("null", "is null"),
   )
 
   expect refusal_with(before, "{before}, \"limit_dbm\": {value}") == "{place}: {problem}"
-  for good in ["-1000", "-119.5", "1000"] {
+  for good in ["-1000", "-119.5", "-0.0", "0"] {
     expect refusal_with(before, "{before}, \"limit_dbm\": {good}") == "accepted"
   }
 }

@@ -1,10 +1,11 @@
 import ./helpers { dipole_at }
 import ./site { Antenna, Transmitter }
 
-// A at 155 MHz and B at 156 MHz share an antenna with the receiver, and 2A - B is at 154 MHz.
-fn sharing(receiver: Receiver) -> Site {
-  a = Transmitter { name: "A", frequency_hz: 155_000_000, power_dbm: 47.0 }
-  b = Transmitter { name: "B", frequency_hz: 156_000_000, power_dbm: 44.0 }
+// A at 155 MHz and B at 156 MHz share an antenna with the receiver, and 2A - B is at 154 MHz. A
+// is 3 dB stronger than B.
+fn sharing(b_dbm: Dbm, receiver: Receiver) -> Site {
+  a = Transmitter { name: "A", frequency_hz: 155_000_000, power_dbm: b_dbm + 3.0 }
+  b = Transmitter { name: "B", frequency_hz: 156_000_000, power_dbm: b_dbm }
   Site {
     max_order: 3,
     antennas: [
@@ -13,7 +14,7 @@ fn sharing(receiver: Receiver) -> Site {
   }
 }
 
-// With this intercept, 2A - B is always saturated, at 44 dBm less the filter.
+// With this intercept, 2A - B is always saturated, at B's power less the filter.
 const saturating = Receiver {
   name: "R",
   low_hz: 154_000_000,
@@ -21,12 +22,13 @@ const saturating = Receiver {
   intercept_dbm: -1000.0,
 }
 
-fn cure_of(rejection_db: LossDb, limit_dbm: Dbm) -> Int? {
-  of(sharing(Receiver { ..saturating, rejection_db, limit_dbm }))[0].more_filter_db
+fn cure_of(rejection_db: LossDb, limit_dbm: site.LimitDbm, b_dbm: Dbm = 44.0) -> Int? {
+  of(sharing(b_dbm, Receiver { ..saturating, rejection_db, limit_dbm }))[0].more_filter_db
 }
 
 test "a receiver that's exactly at its limit needs no more filter" {
-  expect cure_of(0.0, 44.0) == 0 and cure_of(0.0, 43.0) == 1 and cure_of(0.0, 42.99) == 2
+  expect cure_of(0.0, 0.0, b_dbm: 0.0) == 0
+  expect cure_of(0.0, -1.0, b_dbm: 0.0) == 1 and cure_of(0.0, -1.01, b_dbm: 0.0) == 2
 }
 
 test "more filter may bring rejection_db to 1,000, and no further" {
@@ -36,7 +38,7 @@ test "more filter may bring rejection_db to 1,000, and no further" {
 }
 
 test "more filter is added as it would be typed" {
-  expect cure_of(10.01, 27.99) == 6 and cure_of(16.01, 27.99) == 0
+  expect cure_of(10.01, -16.01, b_dbm: 0.0) == 6 and cure_of(16.01, -16.01, b_dbm: 0.0) == 0
   expect typed_sum(-0.0, 0) == 0.0 and typed_sum(1.5e-7, 3) == 3.000_000_15
 }
 
@@ -47,6 +49,6 @@ test "any figure can be raised by all of its room" (rejection_db: LossDb) {
 
 test "a filter helps beside a carrier in the passband only if that's below the limit" {
   wide = Receiver { ..saturating, high_hz: 155_000_000 }
-  expect of(sharing(Receiver { ..wide, limit_dbm: 47.01 }))[0].more_filter_db == 24
-  expect of(sharing(Receiver { ..wide, limit_dbm: 47.0 }))[0].more_filter_db is none
+  expect of(sharing(-6.0, Receiver { ..wide, limit_dbm: -2.99 }))[0].more_filter_db == 24
+  expect of(sharing(-6.0, Receiver { ..wide, limit_dbm: -3.0 }))[0].more_filter_db is none
 }

@@ -5,7 +5,7 @@ import ./verdict { Outage }
 fn hearing(name: Str, levels_dbm: [F64]) -> Verdict {
   heard = total.of(levels_dbm)
   Verdict {
-    receiver: Receiver { name, low_hz: 1, high_hz: 1 },
+    receiver: Receiver { name, low_hz: 1, high_hz: 100_000 },
     limit_dbm: -100.0,
     total: heard,
     more_filter_db: if heard.is_within(-100.0) { 0 } else { 1 },

@@ -363,7 +363,7 @@ def check_verdicts(unlimited, rng):
     site = dict(copy.deepcopy(unlimited), limit_dbm=rng.uniform(-130, -60))
     for r in (r for a in site["antennas"] for r in a["receivers"]):
         if rng.random() < 0.6:
-            r["limit_dbm"] = rng.uniform(-100, 70)
+            r["limit_dbm"] = rng.uniform(-100, 0)
     assert run(site) == run(unlimited), "limits changed the report"
 
     verdicts, outages = verdict_tables(site)

@@ -5,10 +5,10 @@ set -eu
 cat > site.json <<'END'
 {"max_order": 1000, "antennas": [
   {"name": "tx", "height_m": 100000, "pattern": "panel", "null_depth_db": 1000, "transmitters": [
-    {"name": "A", "frequency_hz": 2999999999999, "power_dbm": 1000},
+    {"name": "A", "frequency_hz": 2999999999800, "power_dbm": 1000},
     {"name": "B", "frequency_hz": 3000000000000, "power_dbm": 1000}]},
   {"name": "rx", "height_m": -100000, "pattern": "dipole", "null_depth_db": 1000, "receivers": [
-    {"name": "R", "low_hz": 500, "high_hz": 501, "intercept_dbm": 1}]}
+    {"name": "R", "low_hz": 99999, "high_hz": 100000, "intercept_dbm": 1}]}
 ]}
 END
 
@@ -16,7 +16,7 @@ END
 tail -n 2 out > found
 diff - found <<'END'
      MHz  Order  Level dBm  Product        Note
-0.000500   1000    -999.00  500*B - 500*A
+0.100000   1000    -999.00  500*B - 500*A
 END
 
 code=0

@@ -94,7 +94,7 @@ proof fn levels_come_true(
 
   Rerun { before, after, now } = rerun
   receiver = was.listener.receiver
-  frequencies = carriers.map(carrier => carrier.transmitter.frequency_hz)
+  frequencies: List<Hertz> = carriers.map(carrier => carrier.transmitter.frequency_hz)
   same_products(
     was.predictions, now.predictions, frequencies, before.max_order, receiver,
     now.listener.receiver,
