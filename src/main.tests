@@ -449,6 +449,65 @@ test "a slip in units is a mistake in the site, with or without --verdict" with 
   })
 }
 
+// The same at UHF, with collinears and a 30 dB filter. The receiver's antenna is 1 m higher.
+fn two_collinears() -> Text {
+  two_dipoles
+    .replace("dipole", "collinear")
+    .replace("155000000", "461000000")
+    .replace("156000000", "462000000")
+    .replace(
+      `153993750, "high_hz": 154006250`,
+      `459993750, "high_hz": 460006250, "rejection_db": 30`,
+    )
+    .replace(`3, "height_m": 30`, `3, "height_m": 31`)
+}
+
+test "collinears 3 m apart are in each other's near field" with scenarios {
+  with_tool(() => {
+    expect run_command("-", input: two_collinears()).stdout.count("  near field\n") == 2
+  })
+}
+
+test "each pattern's near field is in wavelengths of the transmitter" with scenarios {
+  source = """
+    \{"max_order": 1, "antennas": [
+      \{"name": "a", "height_m": 30, "pattern": "dipole", "null_depth_db": 30, "transmitters": [
+        \{"name": "long", "frequency_hz": 299792458, "power_dbm": 47},
+        \{"name": "short", "frequency_hz": 333102731, "power_dbm": 47}]},
+      \{"name": "dipole", "height_m": 30, "pattern": "dipole", "null_depth_db": 30,
+        "north_m": 0.95},
+      \{"name": "yagi", "height_m": 30, "pattern": "yagi", "null_depth_db": 30,
+        "north_m": 4.75, "azimuth_deg": 180},
+      \{"name": "collinear", "height_m": 30, "pattern": "collinear", "null_depth_db": 30,
+        "east_m": 19},
+      \{"name": "panel", "height_m": 30, "pattern": "panel", "null_depth_db": 30,
+        "east_m": -47.5, "azimuth_deg": 90,
+        "transmitters": [\{"name": "sector", "frequency_hz": 299792458, "power_dbm": 40}]}]}
+    """
+
+  paths = """
+    Coupling
+    Transmitter  From   To                MHz  Free space dB  Loss dB  Note
+    long         a      collinear  299.792458          47.56    37.26  near field
+    long         a      dipole     299.792458          21.54    17.24  near field
+    long         a      panel      299.792458          55.52    37.37  near field
+    long         a      yagi       299.792458          35.52    21.37  near field
+    sector       panel  a          299.792458          55.52    37.37  near field
+    sector       panel  collinear  299.792458          58.44    34.29
+    sector       panel  dipole     299.792458          55.52    37.37  near field
+    sector       panel  yagi       299.792458          55.56    47.65  near field
+    short        a      collinear  333.102731          48.47    38.17
+    short        a      dipole     333.102731          22.45    18.15
+    short        a      panel      333.102731          56.43    38.28
+    short        a      yagi       333.102731          36.43    22.28
+
+    """
+
+  with_tool(() => {
+    expect run_command("-", input: source).stdout.cut_text("\n\n").1 == paths
+  })
+}
+
 // Few frequencies and powers make ties, which is where the file's order could show through. Names
 // are unique, but in no order and of both cases.
 type Channel = Int where 10 <= it <= 14
