@@ -184,3 +184,36 @@ test "a measured path through a null is still capped at its depth" {
   expect between(upright, level, frequency, measured_db).loss_db == loss_db
   expect between(level, upright, frequency, measured_db).loss_db == loss_db
 }
+
+fn rule_of_thumb(pattern: Pattern) -> F64 {
+  match pattern {
+    :dipole => 1.0
+    :yagi => 5.0
+    :collinear => 20.0
+    :panel => 50.0
+  }
+}
+
+type OffAxis = F64 where 0.0 <= it <= 90.0
+
+test "on any mounts, an estimate is near field just within the larger of the two figures" (
+  pair: Pair,
+  degrees: OffAxis,
+  measured_db: LossDb,
+) {
+  (a, b) = pair.off_axis(degrees)
+  wavelengths = max(rule_of_thumb(a.pattern), rule_of_thumb(b.pattern))
+  edge_hz = wavelengths * 299_792_458.0 / view(a, b).bearing.distance_m
+  hertz = (edge_hz * each(0.01, 0.999, 1.001, 100.0)).to_int_clamped(1, 3_000_000_000_000)
+  expect between(a, b, hertz).is_near_field == (F64(hertz) < edge_hz)
+  expect between(b, a, hertz).is_near_field == (F64(hertz) < edge_hz)
+  expect not between(a, b, hertz, measured_db).is_near_field
+}
+
+test "a path that's exactly as long as the figure isn't near field" {
+  other = Antenna { ..dipole_at(0.0, 0.0, 20.0), pattern: each(Pattern.all) }
+  per_meter = each(1, 10, 1000)
+  edge = dipole_at(rule_of_thumb(other.pattern) / F64(per_meter), 0.0, 20.0)
+  expect not between(edge, other, frequency * per_meter).is_near_field
+  expect between(edge, other, frequency * per_meter - 1).is_near_field
+}

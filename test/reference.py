@@ -14,6 +14,7 @@ from decimal import Decimal
 # Peak gain, vertical and horizontal beamwidths, and front-to-back ratio.
 PATTERNS = {"dipole": (2.15, None, 360, 0), "collinear": (8.15, 16, 360, 0),
             "yagi": (12, 45, 55, 20), "panel": (16, 10, 65, 25)}
+NEAR_FIELD_WAVELENGTHS = {"dipole": 1, "yagi": 5, "collinear": 20, "panel": 50}
 DEFAULTS = {"east_m": 0, "north_m": 0, "azimuth_deg": 0, "downtilt_deg": 0, "roll_deg": 0,
             "transmitters": [], "receivers": [], "intercept_dbm": 20, "rejection_db": 0,
             "duplexer_db": 0, "measured": []}
@@ -156,6 +157,11 @@ def path(site, a, b, hertz):
     return free_space, uncapped, min([uncapped] + caps)
 
 
+def is_close(a, b, hertz):
+    wavelengths = view(a, b)[0] * hertz / LIGHT
+    return any(wavelengths < NEAR_FIELD_WAVELENGTHS[end["pattern"]] for end in (a, b))
+
+
 def arriving(site, source, transmitter, antenna, r):
     hertz = transmitter["frequency_hz"]
     loss = 0 if source is antenna else path(site, source, antenna, hertz)[2]
@@ -190,11 +196,12 @@ def coupling_rows(site, antennas, signals):
             continue
         hertz = t["frequency_hz"]
         free_space, uncapped, loss = path(site, a, b, hertz)
-        is_near = view(a, b)[0] < LIGHT / hertz
+        is_near = is_close(a, b, hertz)
         is_measured = measurement(site, a, b) is not None
         notes = [f"null cap, from {uncapped:.2f}"] * (loss < uncapped)
         notes += ["measured"] if is_measured else ["near field"] * is_near
-        seen.update({"null cap": loss < uncapped, "near field": is_near, "no loss": uncapped == 0})
+        seen.update({"null cap": loss < uncapped, "near field": is_near, "far field": not is_near,
+                     "no loss": uncapped == 0})
         if is_measured:
             estimate = path({}, a, b, hertz)[2]
             seen.update({"measured higher": loss > estimate, "measured lower": loss < estimate,
@@ -400,6 +407,7 @@ cases = ["on the axis", "straight behind", "in a null", "on a null's edge", "nul
          "no loss", "carrier", "saturated", "tie", "on a band's edge", "order 9",
          "behind a duplexer", "around a duplexer", "through a duplexer", "nothing heard", "a pass",
          "no help", "more filter", "over five rows", "a bystander", "cured by an outage",
-         "measured higher", "measured lower", "measured and capped", "measured and near"]
+         "measured higher", "measured lower", "measured and capped", "measured and near",
+         "far field"]
 assert all(seen[case] >= 10 for case in cases), f"the sites miss a case: {seen}"
 print(f"{seen['rows']} rows of {len(sites) + len(judged)} sites agree")
