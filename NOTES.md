@@ -22,7 +22,8 @@ stacked, and such a pair gains nothing from a good measurement.
 8. A duplexer's figure never changes which products are listed, or the level of a product that's
    made only of carriers from other antennas.
 9. Raising a duplexer's figure never makes a product stronger.
-10. A site with no `duplexer_db` gets the report that it got before there was such a field.
+10. An accepted site with no `duplexer_db` gets the products and figures that it got before there
+    was such a field.
 11. The advice is true. If I add a failing receiver's More filter figure to its `rejection_db`, it
     passes, and with 1 dB less it fails. If I take a transmitter out of the file, the receiver gets
     the count, total and verdict of that row.
@@ -31,8 +32,8 @@ stacked, and such a pair gains nothing from a good measurement.
 13. Without `--verdict`, limits that are in range change neither the report nor the exit code.
 14. A measurement changes no path but those between its two antennas, and never changes which
     products are listed.
-15. A site with no measurements gets the report, verdicts and exit code that it got before there was
-    such a list.
+15. An accepted site with no measurements gets the products, figures, verdicts and exit code that it
+    got before there was such a list.
 
 ## Other rules
 - The null depth caps a path's whole loss, distance included. The jump at the null's edge is

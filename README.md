@@ -131,17 +131,22 @@ The dipole is a half-wave one. The others have parabolic beams with vertical sid
 and fall off toward the axis at least as a dipole does. No gain is more than the null depth below
 the peak. In the report, azimuth is clockwise from the boresight, and elevation is toward the axis.
 
-| Pattern | Peak dBi | Vertical beam | Horizontal beam | Front to back |
-|-|-:|-:|-:|-:|
-| `dipole` | 2.15 | 78° | all around | |
-| `collinear` | 8.15 | 16° | all around | |
-| `yagi` | 12 | 45° | 55° | 20 dB |
-| `panel` | 16 | 10° | 65° | 25 dB |
+| Pattern | Peak dBi | Vertical beam | Horizontal beam | Front to back | Near field, in wavelengths |
+|-|-:|-:|-:|-:|-:|
+| `dipole` | 2.15 | 78° | all around | | 1 |
+| `collinear` | 8.15 | 16° | all around | | 20 |
+| `yagi` | 12 | 45° | 55° | 20 dB | 5 |
+| `panel` | 16 | 10° | 65° | 25 dB | 50 |
 
 **Coupling loss** is free-space loss less both gains, and at least 0 dB, unless it was measured. If a
 path is within 10° of either antenna's axis, **its whole loss is capped at that antenna's null
 depth**, and the report says `null cap`. The estimate ignores polarization, feeders and the mast's
-own metal. An estimated path under one wavelength is marked `near field`, and its figure is rough.
+own metal.
+
+**Near field.** A beam takes some distance to form, and the table's last column is a rule of thumb
+for it. An estimated path is marked `near field` if it's shorter than the larger of its two antennas'
+figures, in wavelengths of that transmitter. For a collinear at 460 MHz, that's 13 m. Such a path's
+loss can be tens of dB out either way, so [measure that pair](#measured-isolation).
 
 **The loss jumps at the null's edge:** a path just outside the null can read tens of dB better than
 one just inside it. For dipoles 10 m apart with 40 dB nulls, going from 9.99° to 10.01° off the axis

@@ -9,12 +9,12 @@ top   side       10.07    90.00     -83.16    -12.40  in null
 
 Coupling
 Transmitter  From  To           MHz  Free space dB  Loss dB  Note
-pager        link  side  153.000000          29.45    52.81
-pager        link  top   153.000000          32.16    57.01
-police       side  link  155.000000          29.57    52.93
-police       side  top   155.000000          36.32    40.00  null cap, from 67.11
-roads        side  link  156.000000          29.62    52.98
-roads        side  top   156.000000          36.37    40.00  null cap, from 67.16
+pager        link  side  153.000000          29.45    52.81  near field
+pager        link  top   153.000000          32.16    57.01  near field
+police       side  link  155.000000          29.57    52.93  near field
+police       side  top   155.000000          36.32    40.00  null cap, from 67.11; near field
+roads        side  link  156.000000          29.62    52.98  near field
+roads        side  top   156.000000          36.37    40.00  null cap, from 67.16; near field
 
 Receiver fire on top, 153.993750 to 154.006250 MHz, up to order 5
        MHz  Order  Level dBm  Product                 Note

@@ -3,7 +3,7 @@ import math { pi }
 import vectors
 import extra/space
 import ./geometry { Bearing, bearing }
-import ./pattern { is_in_null }
+import ./pattern { is_in_null, near_field_wavelengths }
 import ./products { Hertz }
 import ./site { Antenna, LossDb, Site }
 
@@ -19,7 +19,7 @@ pub data Coupling {
   free_space_db: F64,
   uncapped_db: Loss,
   loss_db: Loss,
-  is_near_field: Bool,  // The antennas are under a wavelength apart, so the estimate is rough.
+  is_near_field: Bool,  // It's an estimate, and a rough one, since a pattern hasn't formed yet.
   is_measured: Bool,
 }
 
@@ -94,11 +94,14 @@ fn between(
   var loss_db = uncapped_db
   if outward.is_in_null { loss_db = min(loss_db, from.null_depth_db) }
   if back.is_in_null { loss_db = min(loss_db, to.null_depth_db) }
+
+  wavelengths = max(near_field_wavelengths(from.pattern), near_field_wavelengths(to.pattern))
+  near_field_m = wavelengths * light_m_per_s / F64(frequency_hz)
   Coupling {
     free_space_db,
     uncapped_db,
     loss_db,
-    is_near_field: distance_m < wavelength_m,
+    is_near_field: measured_db is none and distance_m < near_field_m,
     is_measured: measured_db is not none,
   }
 }

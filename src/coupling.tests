@@ -172,8 +172,13 @@ test "a measured figure is the loss, whether it's above or below the estimate" (
   hertz: Hertz,
 ) {
   (a, b) = (dipole_at(0.0, 0.0, 20.0), dipole_at(10.0, 0.0, 20.0))
-  expect between(a, b, hertz, db)
-    == Coupling { ..between(a, b, hertz), uncapped_db: db, loss_db: db, is_measured: true }
+  expect between(a, b, hertz, db) == Coupling {
+    ..between(a, b, hertz),
+    uncapped_db: db,
+    loss_db: db,
+    is_near_field: false,
+    is_measured: true,
+  }
 }
 
 test "a measured path through a null is still capped at its depth" {

@@ -11,6 +11,14 @@ pub table Pattern | peak_dbi: F64 | vertical_deg: F64 | horizontal_deg: F64 | ba
   panel           | 16.0          | 10.0              | 65.0                | 25.0
 }
 
+// How many wavelengths it takes for the pattern to form, as a rule of thumb.
+pub table near_field_wavelengths(pattern: Pattern) -> F64 {
+  :dipole    => 1.0
+  :yagi      => 5.0
+  :collinear => 20.0
+  :panel     => 50.0
+}
+
 // How far the envelope of the vertical sidelobes is below the peak.
 const sidelobe_db = 15.0
 

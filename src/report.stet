@@ -83,12 +83,8 @@ fn couplings(mast: Site, carriers: [Carrier]) -> Text {
 fn path_note(path: Coupling) -> Text {
   var notes = List<Text>()
   if path.loss_db < path.uncapped_db { notes.push("null cap, from {figure(path.uncapped_db)}") }
-  if path.is_measured {
-    notes.push("measured")
-  } else if path.is_near_field {
-    notes.push("near field")
-  }
-
+  if path.is_measured { notes.push("measured") }
+  if path.is_near_field { notes.push("near field") }
   notes.join("; ")
 }
 
