@@ -508,6 +508,28 @@ test "each pattern's near field is in wavelengths of the transmitter" with scena
   })
 }
 
+// Expects this site's one receiver to pass, with this row.
+fn expect_passing(source: Str, row: Str) {
+  headings = "Receiver  Products  Total dBm  Limit dBm  Margin dB  More filter dB  Verdict  Note"
+  with_tool(() => {
+    expect run_command("--verdict -", input: source)
+      == CommandResult { stdout: "Verdicts, up to order 3\n{headings}\n{row}\n" }
+  })
+}
+
+test "a pass between panels that are back to back says that it's near field" with scenarios {
+  source = two_dipoles
+    .replace("dipole", "panel")
+    .replace(`"tx"`, `"tx", "azimuth_deg": 270`)
+    .replace(`"east_m": 3`, `"east_m": 0.3, "azimuth_deg": 90`)
+    .replace(`"R"`, `"R", "rejection_db": 50, "intercept_dbm": 20`)
+
+  expect_passing(
+    source,
+    "R                1    -120.45    -119.00       1.45               0  pass     near field",
+  )
+}
+
 // Few frequencies and powers make ties, which is where the file's order could show through. Names
 // are unique, but in no order and of both cases.
 type Channel = Int where 10 <= it <= 14
