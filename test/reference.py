@@ -20,7 +20,7 @@ DEFAULTS = {"east_m": 0, "north_m": 0, "azimuth_deg": 0, "downtilt_deg": 0, "rol
             "duplexer_db": 0, "measured": []}
 LIGHT = 299792458
 
-Product = collections.namedtuple("Product", "hertz order level note")
+Product = collections.namedtuple("Product", "hertz order level note signals")
 seen = collections.Counter()  # How often each case that's worth trying has come up.
 
 
@@ -237,7 +237,8 @@ def products(site, signals, all_mixes, antenna, r):
         level += 20 * math.log10(ways / math.comb(order, order // 2))
         note = ["carrier"] if order == 1 else ["saturated"] * (level > min(levels))
         seen.update(note + [f"order {order}"] + ["on a band's edge"] * (hertz == r["high_hz"]))
-        found[formula[3:]] = Product(hertz, order, min(level, *levels), note)
+        found[formula[3:]] = Product(hertz, order, min(level, *levels), note,
+                                     {at for at, _ in parts})
     return found
 
 
@@ -319,6 +320,19 @@ def total_dbm(levels):
     return float(10 * Decimal(sum(milliwatts)).log10())
 
 
+def verdict_note(site, signals, antenna, listed):
+    """Returns the last cell of the verdict on these products, in a list that's empty if it is."""
+    used = {at for p in listed for at in p.signals}
+    close = {at for at, (a, t) in enumerate(signals)
+             if a is not antenna and is_close(a, antenna, t["frequency_hz"])}
+    rough = {at for at in close if measurement(site, signals[at][0], antenna) is None}
+    seen.update({"rests on near field": bool(used & rough),
+                 "a near bystander": bool(rough and not used & rough),
+                 "near but measured": bool(used & close and not used & rough)})
+    notes = ["near field"] * bool(used & rough)
+    return ["; ".join(notes)] if notes else []
+
+
 def verdict_tables(site):
     """Returns the rows of the verdicts, and each failing receiver's name and rows."""
     def heard(signals, antenna, r):
@@ -343,8 +357,10 @@ def verdict_tables(site):
         limit, levels = r.get("limit_dbm", site["limit_dbm"]), heard(signals, antenna, r)
         total, most = total_dbm(levels), math.floor(1000 - r["rejection_db"])
         more = next(filter(passes_with, range(most + 1))) if passes_with(most) else "no help"
+        listed = products(site, signals, mixes_of(signals), antenna, r).values()
+        note = verdict_note(site, signals, antenna, listed)
         verdicts.append([r["name"], str(len(levels)), shown(total), limit, shown(limit - total),
-                         str(more), "pass" if total <= limit else "fail"])
+                         str(more), "pass" if total <= limit else "fail"] + note)
         seen.update({"nothing heard": not levels, "a pass": bool(levels) and more == 0,
                      "no help": more == "no help", "more filter": more not in (0, "no help")})
         if total <= limit:
@@ -379,7 +395,8 @@ def check_verdicts(unlimited, rng):
     assert run(rewritten(site, rng), ["--verdict"], exit_code) == printed
     first, *sections = (part.splitlines() for part in printed.split("\n\n"))
     check_section(first, f"Verdicts, up to order {site['max_order']}",
-                  "Receiver,Products,Total dBm,Limit dBm,Margin dB,More filter dB,Verdict", verdicts)
+                  "Receiver,Products,Total dBm,Limit dBm,Margin dB,More filter dB,Verdict,Note",
+                  verdicts)
     assert len(sections) == len(outages)
     for section, (name, rows) in zip(sections, outages):
         check_section(section, f"Receiver {name}, with one transmitter off",
@@ -408,6 +425,6 @@ cases = ["on the axis", "straight behind", "in a null", "on a null's edge", "nul
          "behind a duplexer", "around a duplexer", "through a duplexer", "nothing heard", "a pass",
          "no help", "more filter", "over five rows", "a bystander", "cured by an outage",
          "measured higher", "measured lower", "measured and capped", "measured and near",
-         "far field"]
+         "far field", "rests on near field", "a near bystander", "near but measured"]
 assert all(seen[case] >= 10 for case in cases), f"the sites miss a case: {seen}"
 print(f"{seen['rows']} rows of {len(sites) + len(judged)} sites agree")
