@@ -24,7 +24,7 @@ Give each receiver a `limit_dbm`, or put one at the top of the site for all that
 from -1,000 to 0. Then `tmp/main --verdict examples/repeater.json` prints this in place of the report:
 
     Verdicts, up to order 3
-    Receiver  Products  Total dBm  Limit dBm  Margin dB  More filter dB  Verdict
+    Receiver  Products  Total dBm  Limit dBm  Margin dB  More filter dB  Verdict  Note
     fire-rx          3       2.00    -119.00    -121.00              41  fail
 
     Receiver fire-rx, with one transmitter off
@@ -39,6 +39,10 @@ that's above its limit. The worst margin is first. **More filter** is the least 
 to its `rejection_db` to make it pass, or `no help` if nothing that keeps that within 1,000 would do,
 as with a strong carrier in the passband. Each receiver that fails then has a table of what would be
 left with one transmitter off, for the five that would help most.
+
+The **Note** says what a pass or a failure rests on that may not be true of your site:
+- `near field`: a transmitter in one of the receiver's products has [that note](#the-model) on its
+  Coupling row to the receiver's antenna, so the loss is only a rough estimate. Measure that pair.
 
 **A pass covers only the listed products,** which are made in the receiver's front end, up to
 `max_order`. It doesn't cover mixing in a transmitter or in corroded metal, transmitter noise, or

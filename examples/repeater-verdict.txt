@@ -1,5 +1,5 @@
 Verdicts, up to order 3
-Receiver  Products  Total dBm  Limit dBm  Margin dB  More filter dB  Verdict
+Receiver  Products  Total dBm  Limit dBm  Margin dB  More filter dB  Verdict  Note
 fire-rx          3       2.00    -119.00    -121.00              41  fail
 
 Receiver fire-rx, with one transmitter off

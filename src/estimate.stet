@@ -14,9 +14,12 @@ pub data Prediction { product: Product, level: mixer.Level }
 // A receiver, and the position of its antenna in the site's list.
 pub data Listener { receiver: Receiver, antenna: Size }
 
+// A carrier as it reaches a receiver's antenna, before the duplexer and the filter.
+pub data Incident { dbm: F64, is_near_field: Bool }
+
 pub data Reception {
   listener: Listener,
-  incidents_dbm: List<F64>,              // Each carrier's level before the duplexer and the filter.
+  incidents: List<Incident>,             // There's one for each carrier.
   carriers_dbm: List<mixer.CarrierDbm>,  // Each carrier's level at this receiver's mixer.
   predictions: List<Prediction>,         // The strongest is first.
 }
@@ -83,36 +86,39 @@ fn receive(mast: Site, carriers: [Carrier], listener: Listener) -> Reception {
   }
 
   frequencies: List<Hertz> = carriers.map(carrier => carrier.transmitter.frequency_hz)
-  incidents_dbm = carriers.map(carrier => incident_dbm(mast, carrier, listener))
-  carriers_dbm = inputs_dbm(incidents_dbm, carriers, listener)
+  incidents = carriers.map(carrier => incident_of(mast, carrier, listener))
+  carriers_dbm = inputs_dbm(incidents, carriers, listener)
   prove every at, carrier in carriers {
     arrives_at(carriers_dbm[at], mast, carrier, listener)
       and carriers_dbm[at] <= carrier.transmitter.power_dbm
       and is_within_null_depths(carriers_dbm[at], mast.antennas, carrier, listener)
   } by {
-    carrier_arrives(mast, carrier, listener, incidents_dbm[at], carriers_dbm[at])
+    carrier_arrives(mast, carrier, listener, incidents[at], carriers_dbm[at])
   }
 
   predictions = predict(frequencies, carriers_dbm, mast.max_order, listener.receiver)
-  Reception { listener, incidents_dbm, carriers_dbm, predictions }
+  Reception { listener, incidents, carriers_dbm, predictions }
 }
 
-// The carrier's level before the receiver's duplexer and filter. If they share an antenna, there's
-// no path between them.
-fn incident_dbm(mast: Site, carrier: Carrier, listener: Listener) -> F64 {
+// If they share an antenna, there's no path between them.
+fn incident_of(mast: Site, carrier: Carrier, listener: Listener) -> Incident {
   (from, to) = (mast.antennas[carrier.antenna], mast.antennas[listener.antenna])
   power_dbm = carrier.transmitter.power_dbm
-  if carrier.antenna == listener.antenna { return power_dbm }
-  power_dbm - coupling.on(mast, from, to, carrier.transmitter.frequency_hz).loss_db
+  if carrier.antenna == listener.antenna {
+    return Incident { dbm: power_dbm, is_near_field: false }
+  }
+
+  path = coupling.on(mast, from, to, carrier.transmitter.frequency_hz)
+  Incident { dbm: power_dbm - path.loss_db, is_near_field: path.is_near_field }
 }
 
 // Each carrier's level at the receiver's mixer.
 fn inputs_dbm(
-  incidents_dbm: [F64],
+  incidents: [Incident],
   carriers: [Carrier],
   listener: Listener,
 ) -> List<mixer.CarrierDbm> {
-  List.filled_by(carriers.size, at => input_dbm(incidents_dbm[at], carriers[at], listener))
+  List.filled_by(carriers.size, at => input_dbm(incidents[at].dbm, carriers[at], listener))
 }
 
 fn input_dbm(incident: F64, carrier: Carrier, listener: Listener) -> mixer.CarrierDbm {
@@ -172,7 +178,7 @@ pub fn levels_behind(
 
   receiver = Receiver { ..reception.listener.receiver, rejection_db }
   listener = Listener { ..reception.listener, receiver }
-  carriers_dbm = inputs_dbm(reception.incidents_dbm, carriers, listener)
+  carriers_dbm = inputs_dbm(reception.incidents, carriers, listener)
   levels = List.filled_by(reception.predictions.size, at => {
     product = reception.predictions[at].product
     mixer.level_with_shape(product, shapes_db[at], carriers_dbm, receiver.intercept_dbm)
@@ -284,12 +290,12 @@ pub spec fn are_shapes_of(shapes_db: [F64], predictions: [Prediction]) -> Bool {
 
 // Whether this is what its receiver should be told, given the site's carriers.
 pub spec fn is_right(reception: Reception, mast: Site, carriers: [Carrier]) -> Bool {
-  Reception { listener, incidents_dbm, carriers_dbm, predictions } = reception
+  Reception { listener, incidents, carriers_dbm, predictions } = reception
   frequencies: List<Hertz> = carriers.map(carrier => carrier.transmitter.frequency_hz)
   has_right_products(predictions, frequencies, mast.max_order, listener.receiver)
     and is_strongest_first(predictions)
-    and incidents_dbm.size == carriers.size
-    and every at, carrier in carriers { is_incident(incidents_dbm[at], mast, carrier, listener) }
+    and incidents.size == carriers.size
+    and every at, carrier in carriers { is_incident(incidents[at].dbm, mast, carrier, listener) }
     and carriers_dbm.size == carriers.size
     and every at, carrier in carriers { arrives_at(carriers_dbm[at], mast, carrier, listener) }
     and every listed in predictions {

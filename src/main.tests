@@ -148,7 +148,7 @@ test "a receiver's own limit outranks the site's, and only those that fail get a
 
   stdout = """
     Verdicts, up to order 3
-    Receiver   Products  Total dBm  Limit dBm  Margin dB  More filter dB  Verdict
+    Receiver   Products  Total dBm  Limit dBm  Margin dB  More filter dB  Verdict  Note
     fire              4    -117.00    -119.00      -2.00               1  fail
     dispatch          4    -117.00    -107.00      10.00               0  pass
     coast             4    -150.00    -119.00      31.00               0  pass
@@ -182,7 +182,7 @@ test "a filter is no help with a carrier in the passband" with scenarios {
 
   stdout = """
     Verdicts, up to order 2
-    Receiver  Products  Total dBm  Limit dBm  Margin dB  More filter dB  Verdict
+    Receiver  Products  Total dBm  Limit dBm  Margin dB  More filter dB  Verdict  Note
     fire             1     -30.00    -119.00     -89.00         no help  fail
     monitor          1     -30.00     -30.00       0.00               0  pass
 
@@ -216,7 +216,7 @@ test "more filter allows for saturation, and for the filter that's already there
 
   stdout = """
     Verdicts, up to order 3
-    Receiver  Products  Total dBm  Limit dBm  Margin dB  More filter dB  Verdict
+    Receiver  Products  Total dBm  Limit dBm  Margin dB  More filter dB  Verdict  Note
     far              1      44.00    -119.50    -163.50              73  fail
     beyond           1    -856.50    -960.00    -103.50         no help  fail
     near             1      44.00       0.00     -44.00              33  fail
@@ -268,7 +268,7 @@ test "the five transmitters that would help most are shown" with scenarios {
 
   stdout = """
     Verdicts, up to order 3
-    Receiver  Products  Total dBm  Limit dBm  Margin dB  More filter dB  Verdict
+    Receiver  Products  Total dBm  Limit dBm  Margin dB  More filter dB  Verdict  Note
     fire             3    -104.81    -110.00      -5.19               2  fail
 
     Receiver fire, with one transmitter off
@@ -292,7 +292,7 @@ test "the weakest products still have a total" with scenarios {
 
   stdout = """
     Verdicts, up to order 3
-    Receiver  Products  Total dBm  Limit dBm  Margin dB  More filter dB  Verdict
+    Receiver  Products  Total dBm  Limit dBm  Margin dB  More filter dB  Verdict  Note
     fire-rx          3   -3730.00   -1000.00    2730.00               0  pass
 
     """
@@ -309,7 +309,7 @@ test "a measurement carries through to the levels, the verdicts and their advice
 
   stdout = """
     Verdicts, up to order 3
-    Receiver  Products  Total dBm  Limit dBm  Margin dB  More filter dB  Verdict
+    Receiver  Products  Total dBm  Limit dBm  Margin dB  More filter dB  Verdict  Note
     fire-rx          3     -48.73    -119.00     -70.27              24  fail
 
     Receiver fire-rx, with one transmitter off
@@ -337,7 +337,7 @@ test "a measurement can make a receiver pass, where a filter is no help" with sc
 
   stdout = """
     Verdicts, up to order 1
-    Receiver  Products  Total dBm  Limit dBm  Margin dB  More filter dB  Verdict
+    Receiver  Products  Total dBm  Limit dBm  Margin dB  More filter dB  Verdict  Note
     monitor          1    -120.00    -119.00       1.00               0  pass
 
     """

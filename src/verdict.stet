@@ -11,6 +11,7 @@ pub data Verdict {
   receiver: Receiver,
   limit_dbm: Dbm,
   total: Total,
+  rests_on_near_field: Bool,   // A carrier in one of its products came by a near-field path.
   more_filter_db: Int? = 0,    // This is none if no filter would help.
   outages: List<Outage> = [],  // If it fails, there's one for each transmitter in its products.
 }
@@ -87,12 +88,19 @@ fn judge(mast: Site, carriers: [Carrier], reception: Reception) -> Verdict {
   receiver = reception.listener.receiver
   limit_dbm = limit_of(receiver, mast)
   heard = total.of_listed(reception.predictions)
-  if heard.is_within(limit_dbm) { return Verdict { receiver, limit_dbm, total: heard } }
-
-  Verdict {
+  judged = Verdict {
     receiver,
     limit_dbm,
     total: heard,
+    rests_on_near_field: reception.predictions.any(
+      listed => listed.product.terms.any(term => reception.incidents[term.signal].is_near_field)
+    ),
+  }
+
+  if judged.passes() { return judged }
+
+  Verdict {
+    ..judged,
     more_filter_db: least_cure_db(carriers, reception, limit_dbm),
     outages: outages_of(carriers, reception),
   }

@@ -8,7 +8,10 @@ pub fn of(verdicts: [Verdict], max_order: Int) -> Text {
   worst_first = verdicts.sorted_by(each => (as_printed(margin_db(each)), each.receiver.name[..]))
   var text = section(
     "Verdicts, up to order {max_order}",
-    ["Receiver", "Products", "Total dBm", "Limit dBm", "Margin dB", "More filter dB", "Verdict"],
+    [
+      "Receiver", "Products", "Total dBm", "Limit dBm", "Margin dB", "More filter dB", "Verdict",
+      "Note",
+    ],
     [:left, :right, :right, :right, :right, :right],
     worst_first.map(verdict_row),
   )
@@ -29,6 +32,7 @@ fn verdict_row(judged: Verdict) -> List<Text> {
     figure_or_dash(margin_db(judged)),
     if judged.more_filter_db is some(db) { "{db}" } else { "no help" },
     pass_or_fail(judged.passes()),
+    if judged.rests_on_near_field { "near field" } else { "" },
   ]
 }
 

@@ -8,6 +8,7 @@ fn hearing(name: Str, levels_dbm: [F64]) -> Verdict {
     receiver: Receiver { name, low_hz: 1, high_hz: 100_000 },
     limit_dbm: -100.0,
     total: heard,
+    rests_on_near_field: false,
     more_filter_db: if heard.is_within(-100.0) { 0 } else { 1 },
   }
 }
@@ -24,7 +25,7 @@ test "rows go by the margin as printed, and then by name, but a verdict isn't ro
 
   expect of(verdicts, 3).cut_text("\n\n").0 == """
     Verdicts, up to order 3
-    Receiver  Products  Total dBm  Limit dBm  Margin dB  More filter dB  Verdict
+    Receiver  Products  Total dBm  Limit dBm  Margin dB  More filter dB  Verdict  Note
     e                1     -99.99    -100.00      -0.01               1  fail
     B                1    -100.00    -100.00       0.00               0  pass
     a                1    -100.00    -100.00       0.00               1  fail

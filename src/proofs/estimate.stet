@@ -5,12 +5,12 @@ proof fn carrier_arrives(
   mast: Site,
   carrier: Carrier,
   listener: Listener,
-  incident: F64,
+  incident: Incident,
   dbm: mixer.CarrierDbm,
 ) {
   require carrier.antenna < mast.antennas.size, listener.antenna < mast.antennas.size
-  require identical(incident, incident_dbm(mast, carrier, listener))
-  require identical(dbm, input_dbm(incident, carrier, listener))
+  require identical(incident, incident_of(mast, carrier, listener))
+  require identical(dbm, input_dbm(incident.dbm, carrier, listener))
 
   claim arrives_at(dbm, mast, carrier, listener)
   claim dbm <= carrier.transmitter.power_dbm
@@ -82,8 +82,8 @@ proof fn levels_come_true(
   require is_rerun(rerun, was, carriers, rerun.now.listener.receiver.rejection_db)
   require inputs.size == carriers.size, levels.size == was.predictions.size
   require every at, carrier in carriers {
-    input_dbm(was.incidents_dbm[at], carrier, rerun.now.listener) returns _
-      and input_dbm(was.incidents_dbm[at], carrier, rerun.now.listener) == inputs[at]
+    input_dbm(was.incidents[at].dbm, carrier, rerun.now.listener) returns _
+      and input_dbm(was.incidents[at].dbm, carrier, rerun.now.listener) == inputs[at]
   }
 
   require every at, listed in was.predictions {
@@ -106,7 +106,7 @@ proof fn levels_come_true(
       after,
       now.listener,
       carrier,
-      was.incidents_dbm[at],
+      was.incidents[at].dbm,
       now.carriers_dbm[at],
     )
   }
