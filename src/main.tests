@@ -530,6 +530,66 @@ test "a pass between panels that are back to back says that it's near field" wit
   )
 }
 
+test "a pass that rests on the default intercept says so, after any near field" with scenarios {
+  (source, row) = each(
+    (
+      two_dipoles.replace(`"R"`, `"R", "rejection_db": 55`),
+      "R                1    -128.55    -119.00       9.55               0  pass     default intercept",
+    ),
+    (
+      two_collinears(),
+      "R                1    -137.28    -119.00      18.28               0  pass     near field; default intercept",
+    ),
+  )
+
+  expect_passing(source, row)
+}
+
+test "a note is only for what the receiver's own products rest on" with scenarios {
+  source = """
+    \{"max_order": 3, "limit_dbm": -119, "antennas": [
+      \{"name": "west", "height_m": 30, "pattern": "dipole", "null_depth_db": 30,
+        "transmitters": [
+          \{"name": "A", "frequency_hz": 155000000, "power_dbm": 47},
+          \{"name": "B", "frequency_hz": 156000000, "power_dbm": 47}]},
+      \{"name": "east", "height_m": 30, "pattern": "dipole", "null_depth_db": 30, "east_m": 3,
+        "receivers": [
+          \{"name": "assumed", "low_hz": 153993750, "high_hz": 154006250, "rejection_db": 55},
+          \{"name": "entered", "low_hz": 153993750, "high_hz": 154006250, "rejection_db": 55,
+            "intercept_dbm": 20},
+          \{"name": "quiet", "low_hz": 149993750, "high_hz": 150006250, "rejection_db": 55}]},
+      \{"name": "beside", "height_m": 30, "pattern": "dipole", "null_depth_db": 30, "east_m": 4,
+        "transmitters": [\{"name": "C", "frequency_hz": 170000000, "power_dbm": 47}]},
+      \{"name": "close", "height_m": 30, "pattern": "dipole", "null_depth_db": 30, "east_m": -1,
+        "receivers": [
+          \{"name": "rough", "low_hz": 156993750, "high_hz": 157006250, "rejection_db": 55,
+            "intercept_dbm": 10}]},
+      \{"name": "surveyed", "height_m": 30, "pattern": "dipole", "null_depth_db": 30, "north_m": 1,
+        "receivers": [
+          \{"name": "known", "low_hz": 153993750, "high_hz": 154006250, "rejection_db": 55,
+            "intercept_dbm": 10}]}],
+      "measured": [\{"between": ["west", "surveyed"], "isolation_db": 27}]}
+    """
+
+  stdout = """
+    Verdicts, up to order 3
+    Receiver  Products  Total dBm  Limit dBm  Margin dB  More filter dB  Verdict  Note
+    rough            1     -79.97    -119.00     -39.03              14  fail     near field
+    known            1    -125.00    -119.00       6.00               0  pass
+    assumed          1    -128.55    -119.00       9.55               0  pass     default intercept
+    entered          1    -128.55    -119.00       9.55               0  pass
+    quiet            0          -    -119.00          -               0  pass
+
+    Receiver rough, with one transmitter off
+    Transmitter  Products  Total dBm  Verdict
+    A                   0          -  pass
+    B                   0          -  pass
+
+    """
+
+  expect_failing(source, stdout)
+}
+
 // Few frequencies and powers make ties, which is where the file's order could show through. Names
 // are unique, but in no order and of both cases.
 type Channel = Int where 10 <= it <= 14
