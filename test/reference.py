@@ -16,8 +16,8 @@ PATTERNS = {"dipole": (2.15, None, 360, 0), "collinear": (8.15, 16, 360, 0),
             "yagi": (12, 45, 55, 20), "panel": (16, 10, 65, 25)}
 NEAR_FIELD_WAVELENGTHS = {"dipole": 1, "yagi": 5, "collinear": 20, "panel": 50}
 DEFAULTS = {"east_m": 0, "north_m": 0, "azimuth_deg": 0, "downtilt_deg": 0, "roll_deg": 0,
-            "transmitters": [], "receivers": [], "intercept_dbm": 20, "rejection_db": 0,
-            "duplexer_db": 0, "measured": []}
+            "transmitters": [], "receivers": [], "rejection_db": 0, "duplexer_db": 0,
+            "measured": []}
 LIGHT = 299792458
 
 Product = collections.namedtuple("Product", "hertz order level note signals")
@@ -104,6 +104,14 @@ def with_measurements(site, rng):
         {"between": rng.sample([a["name"], b["name"]], 2),
          "isolation_db": rng.choice([0, 30, 1000, rng.uniform(0, 60), rng.uniform(0, 120)])}
         for a, b in itertools.combinations(site["antennas"], 2) if rng.random() < share])
+
+
+def without_some_intercepts(site, rng):
+    site = copy.deepcopy(site)
+    for r in (r for a in site["antennas"] for r in a["receivers"]):
+        if rng.random() < 0.4:
+            del r["intercept_dbm"]
+    return site
 
 
 def rewritten(value, rng):
@@ -233,7 +241,7 @@ def products(site, signals, all_mixes, antenna, r):
             formula += f" {'+' if sign > 0 else '-'} {times}{signals[at][1]['name']}"
         ways = math.factorial(order) / math.prod(map(math.factorial, counts.values()))
         levels = [carriers[at] for at, _ in parts]
-        level = sum(levels) - (order - 1) * r["intercept_dbm"]
+        level = sum(levels) - (order - 1) * r.get("intercept_dbm", 20)
         level += 20 * math.log10(ways / math.comb(order, order // 2))
         note = ["carrier"] if order == 1 else ["saturated"] * (level > min(levels))
         seen.update(note + [f"order {order}"] + ["on a band's edge"] * (hertz == r["high_hz"]))
@@ -320,7 +328,7 @@ def total_dbm(levels):
     return float(10 * Decimal(sum(milliwatts)).log10())
 
 
-def verdict_note(site, signals, antenna, listed):
+def verdict_note(site, signals, antenna, r, listed):
     """Returns the last cell of the verdict on these products, in a list that's empty if it is."""
     used = {at for p in listed for at in p.signals}
     close = {at for at, (a, t) in enumerate(signals)
@@ -329,7 +337,12 @@ def verdict_note(site, signals, antenna, listed):
     seen.update({"rests on near field": bool(used & rough),
                  "a near bystander": bool(rough and not used & rough),
                  "near but measured": bool(used & close and not used & rough)})
+    is_mixed, intercept = any(p.order > 1 for p in listed), r.get("intercept_dbm")
     notes = ["near field"] * bool(used & rough)
+    notes += ["default intercept"] * (is_mixed and intercept is None)
+    seen.update({"just the default intercept": notes == ["default intercept"],
+                 "both notes": len(notes) == 2, "an entered 20": is_mixed and intercept == 20,
+                 "only carriers": bool(listed) and not is_mixed and intercept is None})
     return ["; ".join(notes)] if notes else []
 
 
@@ -358,7 +371,7 @@ def verdict_tables(site):
         total, most = total_dbm(levels), math.floor(1000 - r["rejection_db"])
         more = next(filter(passes_with, range(most + 1))) if passes_with(most) else "no help"
         listed = products(site, signals, mixes_of(signals), antenna, r).values()
-        note = verdict_note(site, signals, antenna, listed)
+        note = verdict_note(site, signals, antenna, r, listed)
         verdicts.append([r["name"], str(len(levels)), shown(total), limit, shown(limit - total),
                          str(more), "pass" if total <= limit else "fail"] + note)
         seen.update({"nothing heard": not levels, "a pass": bool(levels) and more == 0,
@@ -414,6 +427,7 @@ judged += [small_site(rng, 1 + number % 5) for number in range(200)]
 sites += [with_measurements(site, rng) for site in sites[:180]]
 judged += [with_measurements(site, rng) for site in judged[21:141]]
 for checker, site in [(check, s) for s in sites] + [(check_verdicts, s) for s in judged]:
+    site = without_some_intercepts(site, rng)
     try:
         checker(site, rng)
     except Exception:
@@ -425,6 +439,7 @@ cases = ["on the axis", "straight behind", "in a null", "on a null's edge", "nul
          "behind a duplexer", "around a duplexer", "through a duplexer", "nothing heard", "a pass",
          "no help", "more filter", "over five rows", "a bystander", "cured by an outage",
          "measured higher", "measured lower", "measured and capped", "measured and near",
-         "far field", "rests on near field", "a near bystander", "near but measured"]
+         "far field", "rests on near field", "a near bystander", "near but measured",
+         "just the default intercept", "both notes", "an entered 20", "only carriers"]
 assert all(seen[case] >= 10 for case in cases), f"the sites miss a case: {seen}"
 print(f"{seen['rows']} rows of {len(sites) + len(judged)} sites agree")
