@@ -34,7 +34,7 @@ stacked, and such a pair gains nothing from a good measurement.
     products are listed.
 15. An accepted site with no measurements gets the products, figures, verdicts and exit code that it
     got before there was such a list.
-16. A verdict never rests on a `near field` path without saying so.
+16. A verdict never rests on a `near field` path or the default intercept without saying so.
 
 ## Other rules
 - The null depth caps a path's whole loss, distance included. The jump at the null's edge is

@@ -25,7 +25,7 @@ from -1,000 to 0. Then `tmp/main --verdict examples/repeater.json` prints this i
 
     Verdicts, up to order 3
     Receiver  Products  Total dBm  Limit dBm  Margin dB  More filter dB  Verdict  Note
-    fire-rx          3       2.00    -119.00    -121.00              41  fail
+    fire-rx          3       2.00    -119.00    -121.00              41  fail     default intercept
 
     Receiver fire-rx, with one transmitter off
     Transmitter  Products  Total dBm  Verdict
@@ -43,6 +43,9 @@ left with one transmitter off, for the five that would help most.
 The **Note** says what a pass or a failure rests on that may not be true of your site:
 - `near field`: a transmitter in one of the receiver's products has [that note](#the-model) on its
   Coupling row to the receiver's antenna, so the loss is only a rough estimate. Measure that pair.
+- `default intercept`: the receiver has no `intercept_dbm`, and has a product above order 1, so
+  20 dBm was assumed. Enter the data sheet's *third-order input intercept*, or *IIP3*, in dBm. Each
+  dB that it's lower adds 2 dB to a third-order product, so a real -10 can cost 60 dB.
 
 **A pass covers only the listed products,** which are made in the receiver's front end, up to
 `max_order`. It doesn't cover mixing in a transmitter or in corroded metal, transmitter noise, or
@@ -89,7 +92,7 @@ in kHz can still get through,** since `155000` is read as 155 kHz, and it can gi
 |-|-|-|
 | `name` | Unique among all receivers | |
 | `low_hz`, `high_hz` | The passband, including both edges, up to 3 THz. `low_hz` is at least 1, and `high_hz` at least 100,000 | |
-| `intercept_dbm` | The front end's input intercept point, used for every order | 20 |
+| `intercept_dbm` | The front end's third-order input intercept, used for every order | 20 |
 | `rejection_db` | What its filter takes off each carrier outside the passband, from any antenna | 0 |
 | `duplexer_db` | What such a carrier also loses if it's sent from this antenna, 0 to 1,000 | 0 |
 | `limit_dbm` | The most interference it can bear, -1,000 to 0. Only `--verdict` needs one | the site's |

@@ -140,16 +140,17 @@ fn predict(
 
   claim has_right_products(result, frequencies, max_order, receiver)
   claim every listed in result {
-    mixer.is_level_of(listed.level, listed.product, carriers_dbm, receiver.intercept_dbm)
+    mixer.is_level_of(listed.level, listed.product, carriers_dbm, receiver.intercept_or_default())
   }
 
   claim every listed in result { listed.level.dbm.is_finite() }
   claim is_strongest_first(result)
 
   found = products.in_band(frequencies, max_order, receiver.low_hz, receiver.high_hz)
+  intercept_dbm = receiver.intercept_or_default()
   var predictions = found.map(product => Prediction {
     product,
-    level: mixer.level(product, carriers_dbm, receiver.intercept_dbm),
+    level: mixer.level(product, carriers_dbm, intercept_dbm),
   })
 
   predictions.sort_by(
@@ -179,9 +180,10 @@ pub fn levels_behind(
   receiver = Receiver { ..reception.listener.receiver, rejection_db }
   listener = Listener { ..reception.listener, receiver }
   carriers_dbm = inputs_dbm(reception.incidents, carriers, listener)
+  intercept_dbm = receiver.intercept_or_default()
   levels = List.filled_by(reception.predictions.size, at => {
     product = reception.predictions[at].product
-    mixer.level_with_shape(product, shapes_db[at], carriers_dbm, receiver.intercept_dbm)
+    mixer.level_with_shape(product, shapes_db[at], carriers_dbm, intercept_dbm)
   })
 
   prove every rerun: Rerun {
@@ -219,7 +221,7 @@ pub proof fn duplexer_does_no_harm(
   } by {
     carriers_follow(before, was, after, now, carriers)
     if again.product == listed.product {
-      (product, intercept_dbm) = (listed.product, was.listener.receiver.intercept_dbm)
+      (product, intercept_dbm) = (listed.product, was.listener.receiver.intercept_or_default())
       coefficients_are_within_order(product.terms)
       mixer.follows_its_carriers(
         product, intercept_dbm, was.carriers_dbm, listed.level, now.carriers_dbm, again.level,
@@ -301,7 +303,10 @@ pub spec fn is_right(reception: Reception, mast: Site, carriers: [Carrier]) -> B
     and every listed in predictions {
       listed.level.dbm.is_finite()
         and mixer.is_level_of(
-          listed.level, listed.product, carriers_dbm, listener.receiver.intercept_dbm,
+          listed.level,
+          listed.product,
+          carriers_dbm,
+          listener.receiver.intercept_or_default(),
         )
     }
 }

@@ -149,9 +149,9 @@ test "a receiver's own limit outranks the site's, and only those that fail get a
   stdout = """
     Verdicts, up to order 3
     Receiver   Products  Total dBm  Limit dBm  Margin dB  More filter dB  Verdict  Note
-    fire              4    -117.00    -119.00      -2.00               1  fail
-    dispatch          4    -117.00    -107.00      10.00               0  pass
-    coast             4    -150.00    -119.00      31.00               0  pass
+    fire              4    -117.00    -119.00      -2.00               1  fail     default intercept
+    dispatch          4    -117.00    -107.00      10.00               0  pass     default intercept
+    coast             4    -150.00    -119.00      31.00               0  pass     default intercept
     ambulance         0          -    -119.00          -               0  pass
 
     Receiver fire, with one transmitter off
@@ -217,9 +217,9 @@ test "more filter allows for saturation, and for the filter that's already there
   stdout = """
     Verdicts, up to order 3
     Receiver  Products  Total dBm  Limit dBm  Margin dB  More filter dB  Verdict  Note
-    far              1      44.00    -119.50    -163.50              73  fail
+    far              1      44.00    -119.50    -163.50              73  fail     default intercept
     beyond           1    -856.50    -960.00    -103.50         no help  fail
-    near             1      44.00       0.00     -44.00              33  fail
+    near             1      44.00       0.00     -44.00              33  fail     default intercept
     capped           1    -856.50    -900.00     -43.50              44  fail
     low              1       0.00       0.00       0.00               0  pass
 
@@ -269,7 +269,7 @@ test "the five transmitters that would help most are shown" with scenarios {
   stdout = """
     Verdicts, up to order 3
     Receiver  Products  Total dBm  Limit dBm  Margin dB  More filter dB  Verdict  Note
-    fire             3    -104.81    -110.00      -5.19               2  fail
+    fire             3    -104.81    -110.00      -5.19               2  fail     default intercept
 
     Receiver fire, with one transmitter off
     Transmitter  Products  Total dBm  Verdict
@@ -293,7 +293,7 @@ test "the weakest products still have a total" with scenarios {
   stdout = """
     Verdicts, up to order 3
     Receiver  Products  Total dBm  Limit dBm  Margin dB  More filter dB  Verdict  Note
-    fire-rx          3   -3730.00   -1000.00    2730.00               0  pass
+    fire-rx          3   -3730.00   -1000.00    2730.00               0  pass     default intercept
 
     """
 
@@ -310,7 +310,7 @@ test "a measurement carries through to the levels, the verdicts and their advice
   stdout = """
     Verdicts, up to order 3
     Receiver  Products  Total dBm  Limit dBm  Margin dB  More filter dB  Verdict  Note
-    fire-rx          3     -48.73    -119.00     -70.27              24  fail
+    fire-rx          3     -48.73    -119.00     -70.27              24  fail     default intercept
 
     Receiver fire-rx, with one transmitter off
     Transmitter  Products  Total dBm  Verdict

@@ -48,13 +48,17 @@ pub data Receiver {
   name: Name,
   low_hz: Hertz,
   high_hz: RadioHertz,
-  intercept_dbm: Dbm = 20.0,
+  intercept_dbm: Dbm? = none,
   rejection_db: LossDb = 0.0,   // What its filter takes off a carrier outside the passband.
   duplexer_db: LossDb = 0.0,    // What such a carrier also loses if it's from the same antenna.
   limit_dbm: LimitDbm? = none,  // The most interference that it can bear.
 } where low_hz <= high_hz, "low_hz is above high_hz"
 
 pub Receiver is Json { null_is_none = false }
+
+const default_intercept_dbm = 20.0
+
+pub fn Receiver.intercept_or_default(self) -> Dbm { @intercept_dbm else default_intercept_dbm }
 
 pub data Antenna {
   name: Name,

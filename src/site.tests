@@ -44,7 +44,7 @@ test "a site is read with its defaults, and its antennas are sorted" {
           name: "R",
           low_hz: 100,
           high_hz: 200_000,
-          intercept_dbm: 20.0,
+          intercept_dbm: none,
           rejection_db: 0.0,
         },
       ],
@@ -75,6 +75,18 @@ test "a duplexer's figure is a number from 0 to 1,000" {
   expect refusal_with_duplexer(each(`"80"`, "true", "[80]")) == "{place}: must be a number"
   expect refusal_with_duplexer(`"NaN"`) == "{place}: must be a finite number"
   expect refusal_with_duplexer("null") == "{place}: is null"
+}
+
+test "an intercept may be left out, but not null or out of range" {
+  place = "antennas[0].receivers[0].intercept_dbm"
+  (value, message) = each(
+    ("20", "accepted"),
+    ("-1000.01", "{place}: must be -1000.0 to 1000.0"),
+    (`"20"`, "{place}: must be a number"),
+    ("null", "{place}: is null"),
+  )
+
+  expect refusal_with("200000", "200000, \"intercept_dbm\": {value}") == message
 }
 
 test "a limit is a number from -1,000 to 0, on a receiver or at the top" {

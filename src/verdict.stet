@@ -11,8 +11,9 @@ pub data Verdict {
   receiver: Receiver,
   limit_dbm: Dbm,
   total: Total,
-  rests_on_near_field: Bool,   // A carrier in one of its products came by a near-field path.
-  more_filter_db: Int? = 0,    // This is none if no filter would help.
+  rests_on_near_field: Bool,  // A carrier in one of its products came by a near-field path.
+  rests_on_default_intercept: Bool,  // It has no intercept, and a product whose level needs one.
+  more_filter_db: Int? = 0,  // This is none if no filter would help.
   outages: List<Outage> = [],  // If it fails, there's one for each transmitter in its products.
 }
 
@@ -95,6 +96,8 @@ fn judge(mast: Site, carriers: [Carrier], reception: Reception) -> Verdict {
     rests_on_near_field: reception.predictions.any(
       listed => listed.product.terms.any(term => reception.incidents[term.signal].is_near_field)
     ),
+    rests_on_default_intercept: receiver.intercept_dbm is none
+      and reception.predictions.any(listed => listed.product.order > 1),
   }
 
   if judged.passes() { return judged }

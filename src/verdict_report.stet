@@ -32,8 +32,15 @@ fn verdict_row(judged: Verdict) -> List<Text> {
     figure_or_dash(margin_db(judged)),
     if judged.more_filter_db is some(db) { "{db}" } else { "no help" },
     pass_or_fail(judged.passes()),
-    if judged.rests_on_near_field { "near field" } else { "" },
+    verdict_note(judged),
   ]
+}
+
+fn verdict_note(judged: Verdict) -> Text {
+  var notes = List<Text>()
+  if judged.rests_on_near_field { notes.push("near field") }
+  if judged.rests_on_default_intercept { notes.push("default intercept") }
+  notes.join("; ")
 }
 
 fn outage_section(judged: Verdict) -> Text {

@@ -9,6 +9,7 @@ fn hearing(name: Str, levels_dbm: [F64]) -> Verdict {
     limit_dbm: -100.0,
     total: heard,
     rests_on_near_field: false,
+    rests_on_default_intercept: false,
     more_filter_db: if heard.is_within(-100.0) { 0 } else { 1 },
   }
 }

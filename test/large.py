@@ -22,13 +22,13 @@ def run(site, *options):
 
 
 def rerun(site, name, more_db=0, off=None):
-    """Returns this receiver's row. The others are left out, to save time."""
+    """Returns this receiver's row, without its note. The others are left out, to save time."""
     site = copy.deepcopy(site)
     for antenna in site["antennas"]:
         antenna["transmitters"] = [t for t in antenna["transmitters"] if t["name"] != off]
         antenna["receivers"] = [dict(r, rejection_db=r["rejection_db"] + more_db)
                                 for r in antenna["receivers"] if r["name"] == name]
-    return run(site, "--verdict")[0][0][0]
+    return run(site, "--verdict")[0][0][0][:7]
 
 
 rng = random.Random(1)
@@ -47,7 +47,7 @@ assert [int(row[1]) for row in sorted(verdicts)] == [len(listed) for listed in l
 # They take about the same. The rest is room for a busy machine.
 assert verdict_seconds < 3 * report_seconds, (verdict_seconds, report_seconds)
 
-name, *_, more_db, verdict = verdicts[0]
+name, *_, more_db, verdict = verdicts[0][:7]
 assert verdict == "fail" and len(outages) == 5
 assert rerun(site, name, int(more_db))[-1] == "pass"
 assert rerun(site, name, int(more_db) - 1)[-1] == "fail"

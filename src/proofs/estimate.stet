@@ -87,7 +87,12 @@ proof fn levels_come_true(
   }
 
   require every at, listed in was.predictions {
-    mixer.is_level_of(levels[at], listed.product, inputs, was.listener.receiver.intercept_dbm)
+    mixer.is_level_of(
+      levels[at],
+      listed.product,
+      inputs,
+      was.listener.receiver.intercept_or_default(),
+    )
   }
 
   claim has_levels(rerun.now, was, levels.map(level => level.dbm))
@@ -119,7 +124,7 @@ proof fn levels_come_true(
     if again.product == listed.product {
       level_comes_true(
         listed.product,
-        receiver.intercept_dbm,
+        receiver.intercept_or_default(),
         inputs,
         levels[at],
         now.carriers_dbm,
