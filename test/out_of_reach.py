@@ -2,7 +2,10 @@
 """Checks that receivers which no product could reach get their empty lists in under two seconds."""
 import json
 import os
+import random
 import subprocess
+
+TOP_HZ = 3 * 10**12
 
 
 def run(site, *options):
@@ -33,6 +36,29 @@ def check(max_order, carriers, bands):
           for i in range(len(bands)))]
 
 
+def gaps(max_order, lowest, highest):
+    """Returns each whole band that no mix of frequencies from lowest to highest can reach."""
+    reached = sorted((added * lowest - taken * highest, added * highest - taken * lowest)
+                     for added in range(max_order + 1) for taken in range(max_order + 1 - added))
+    found, free = [], 1
+    for low, high in reached + [(TOP_HZ + 1, TOP_HZ + 1)]:
+        below = min(low - 1, TOP_HZ)
+        if below >= max(free, 100000):
+            found.append((free, below))
+        free = max(free, high + 1)
+    return found
+
+
 # Every product of these UHF carriers is below 15 MHz or above 445 MHz.
 check(7, [460000000 + 125000 * i for i in range(40)],
       [(154993750 + 100000 * i, 155006250 + 100000 * i) for i in range(20)])
+
+# Each passband fills a gap, so it's 1 Hz out of reach. The widest spreads leave few gaps.
+rng = random.Random(1)
+for max_order in [*range(1, 16), 30, 101, 1000]:
+    lowest = rng.randrange(10**6, 2 * 10**9)
+    for spread in [0, 0.01, 0.9, 1.5]:
+        highest = lowest + int(spread * lowest / max_order)
+        carriers = [lowest, highest] + [rng.randint(lowest, highest) for _ in range(200)]
+        bands = gaps(max_order, lowest, highest)
+        check(max_order, carriers, rng.sample(bands, min(len(bands), 20)))
