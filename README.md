@@ -172,6 +172,10 @@ transmitters at order 9 take about 100 seconds for each receiver, even if nothin
 whole report is held in memory, at about 500 MB for a million products. `--verdict` takes about as
 long as the report, or half as long again for a receiver with millions of products.
 
+There's no such wait for a receiver that's out of reach of every product of any frequencies between
+the site's lowest carrier and its highest, as a 155 MHz one is from carriers at 460 to 465 MHz, up
+to order 7. It gets its empty list at once. One carrier in another band can bring the wait back.
+
 ## What's proved, and what's tested
 What's proved holds for every site. The proofs start after the JSON is decoded, and they stop
 before anything is printed. They don't rule out a crash, a long wait or running out of memory.

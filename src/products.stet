@@ -81,7 +81,28 @@ pub fn in_band(
     }
   }
 
+  // The search can take minutes to find that there's nothing.
+  if not is_in_reach(frequencies, max_order, low, high) { return [] }
   search(frequencies, frequencies.size, max_order, low, high)
+}
+
+// Whether a product could land in the band, if the signals were anywhere from the lowest of these
+// frequencies to the highest.
+fn is_in_reach(frequencies: [Hertz], max_order: MaxOrder, low: Hertz, high: Hertz) -> Bool {
+  lowest = frequencies.first() else return false
+  highest = frequencies[frequencies.size - 1]
+
+  // Adding one more signal and taking one off only widens the reach, so two orders cover the rest.
+  for order in max_order - 1..max_order + 1 {
+    for added in 0..order + 1 {
+      taken = order - added
+      if added * lowest - taken * highest <= high and low <= added * highest - taken * lowest {
+        return true
+      }
+    }
+  }
+
+  false
 }
 
 // Returns the products of the first `count` signals. It chooses a product's last term, and then

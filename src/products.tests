@@ -57,6 +57,15 @@ test "a band includes its edges, to the hertz" {
   expect rows(carriers, 3, 2, top - 4).is_empty()
 }
 
+test "a band that's just in reach of the carriers gets its product" {
+  carriers: List<Hertz> = [460_000_000, 462_000_000, 464_875_000]
+  expect rows(carriers, 7, 14_625_000, 445_375_000)
+    == [([-3, 0, 3], 6, 14_625_000), ([4, 0, -3], 7, 445_375_000)]
+  expect not is_in_reach(carriers, 7, 14_625_001, 445_374_999)
+  expect is_in_reach(carriers, 7, 14_625_000, 14_625_000)
+  expect is_in_reach(carriers, 7, 445_375_000, 445_375_000)
+}
+
 test "two signals on one frequency each make their own products" {
   expect rows([7, 7], 2, 14, 14) == [([0, 2], 2, 14), ([1, 1], 2, 14), ([2, 0], 2, 14)]
 }
