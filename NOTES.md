@@ -1,11 +1,5 @@
 # Notes
 
-## Open question
-Should a measured isolation lift the null cap? For now it doesn't, since rule 5 and SPEC.md allow no
-exception. So two stacked dipoles with 30 dB nulls get 30 dB even if 55 dB was measured, and the row
-says `null cap, from 55.00; measured`. That can only overstate interference, but antennas are often
-stacked, and such a pair gains nothing from a good measurement.
-
 ## Rules that must always hold
 1. Every product that lands in a receiver's passband, up to my highest order, is listed, and
    nothing else is.

@@ -130,7 +130,9 @@ and advice follow from it, and the pair's Coupling rows say `measured`, and neve
 
 **The null cap still applies.** If one antenna is in the other's null, as when they're stacked, the
 path gets no more loss than that null's depth, whatever was measured. With 30 dB nulls, a measured
-55 dB counts as 30, and the row says `null cap, from 55.00; measured`.
+55 dB counts as 30, and the row says `null cap, from 55.00; measured`. A measurement never lifts the
+cap. To use a higher figure, you must raise both antennas' `null_depth_db`, which changes their other
+paths too.
 
 ## The model
 **Patterns.** An antenna's axis runs along its elements, and is vertical until it's tilted or rolled.
