@@ -89,16 +89,38 @@ pub fn in_band(
 // Whether a product could land in the band, if the signals were anywhere from the lowest of these
 // frequencies to the highest.
 fn is_in_reach(frequencies: [Hertz], max_order: MaxOrder, low: Hertz, high: Hertz) -> Bool {
+  proved require frequencies.is_sorted()
+
+  claim every terms: List<Term> {
+    if is_wanted(terms, frequencies, frequencies.size, max_order, low, high) { result }
+  } by {
+    if is_wanted(terms, frequencies, frequencies.size, max_order, low, high)
+        and frequencies.size > 0 {
+      (bottom, top) = (frequencies[0], frequencies[frequencies.size - 1])
+      within_spread(terms, frequencies, frequencies.size, bottom, top)
+      widened(added_in(terms), order_of(terms), max_order, bottom, top, low, high)
+    }
+  }
+
   lowest = frequencies.first() else return false
   highest = frequencies[frequencies.size - 1]
 
   // Adding one more signal and taking one off only widens the reach, so two orders cover the rest.
-  for order in max_order - 1..max_order + 1 {
-    for added in 0..order + 1 {
-      taken = order - added
-      if added * lowest - taken * highest <= high and low <= added * highest - taken * lowest {
-        return true
-      }
+  order_reaches(max_order, lowest, highest, low, high)
+    or order_reaches(max_order - 1, lowest, highest, low, high)
+}
+
+// The same, for the products of just this order.
+fn order_reaches(order: Int, lowest: Hertz, highest: Hertz, low: Hertz, high: Hertz) -> Bool {
+  claim result == any added in 0..order + 1 {
+    added * lowest - (order - added) * highest <= high
+      and low <= added * highest - (order - added) * lowest
+  }
+
+  for added in 0..order + 1 {
+    taken = order - added
+    if added * lowest - taken * highest <= high and low <= added * highest - taken * lowest {
+      return true
     }
   }
 
@@ -208,5 +230,47 @@ proof fn within_reach(terms: [Term], frequencies: [Hertz], count: Int, highest: 
 
   if terms.last() is some(last) {
     within_reach(terms[..terms.size - 1], frequencies, last.signal, highest)
+  }
+}
+
+// How many signals a product adds, counting each as often as its coefficient says.
+spec fn added_in(terms: [Term]) -> Int { terms.sum(term => max(term.coefficient, 0)) }
+
+proof fn within_spread(terms: [Term], frequencies: [Hertz], count: Int, lowest: Int, highest: Int) {
+  require 0 <= count <= frequencies.size, is_canonical(terms, count)
+  require every at in 0..count { lowest <= frequencies[at] <= highest }
+
+  spec added = added_in(terms)
+  spec taken = order_of(terms) - added
+  claim added >= 0 and taken >= 0
+  claim added * lowest - taken * highest
+    <= frequency_of(terms, frequencies)
+    <= added * highest - taken * lowest
+
+  if terms.last() is some(last) {
+    within_spread(terms[..terms.size - 1], frequencies, last.signal, lowest, highest)
+  }
+}
+
+proof fn widened(
+  added: Int,
+  order: Int,
+  max_order: MaxOrder,
+  lowest: Hertz,
+  highest: Hertz,
+  low: Hertz,
+  high: Hertz,
+) {
+  require 0 <= added <= order <= max_order, lowest <= highest
+  require added * lowest - (order - added) * highest <= high
+  require low <= added * highest - (order - added) * lowest
+
+  claim order_reaches(max_order, lowest, highest, low, high)
+    or order_reaches(max_order - 1, lowest, highest, low, high)
+
+  decreases max_order - order
+
+  if order + 2 <= max_order {
+    widened(added + 1, order + 2, max_order, lowest, highest, low, high)
   }
 }
