@@ -54,7 +54,7 @@ pub spec fn crosses_null(from: Antenna, to: Antenna) -> Bool {
 // The path between two of a site's antennas.
 pub fn on(mast: Site, from: Antenna, to: Antenna, frequency_hz: Hertz) -> Coupling {
   claim if mast.measured_db(from.name, to.name) is some(db) {
-    result.is_measured and result.uncapped_db == db
+    result.is_measured and result.uncapped_db == db and not result.is_near_field
   } else {
     identical(result, between(from, to, frequency_hz, none))
   }
@@ -69,7 +69,7 @@ fn between(
   frequency_hz: Hertz,
   measured_db: LossDb? = none,
 ) -> Coupling {
-  claim if measured_db is some(db) { result.uncapped_db == db }
+  claim if measured_db is some(db) { result.uncapped_db == db and not result.is_near_field }
   claim result.is_measured == (measured_db is not none)
 
   claim if crosses_null(from, to) { result.loss_db <= from.null_depth_db }

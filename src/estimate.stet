@@ -298,6 +298,9 @@ pub spec fn is_right(reception: Reception, mast: Site, carriers: [Carrier]) -> B
     and is_strongest_first(predictions)
     and incidents.size == carriers.size
     and every at, carrier in carriers { is_incident(incidents[at].dbm, mast, carrier, listener) }
+    and every at, carrier in carriers {
+      incidents[at].is_near_field == has_near_field_path(mast, carrier, listener)
+    }
     and carriers_dbm.size == carriers.size
     and every at, carrier in carriers { arrives_at(carriers_dbm[at], mast, carrier, listener) }
     and every listed in predictions {
@@ -355,6 +358,14 @@ spec fn is_incident(dbm: F64, mast: Site, carrier: Carrier, listener: Listener) 
   sent = carrier.transmitter
   if carrier.antenna == listener.antenna { return dbm == sent.power_dbm }
   dbm == sent.power_dbm - coupling.on(mast, from, to, sent.frequency_hz).loss_db
+}
+
+// Whether the carrier has a path to the receiver's antenna, and that's marked as near field.
+spec fn has_near_field_path(mast: Site, carrier: Carrier, listener: Listener) -> Bool {
+  from = mast.antennas.get(carrier.antenna) else return false
+  to = mast.antennas.get(listener.antenna) else return false
+  carrier.antenna != listener.antenna
+    and coupling.on(mast, from, to, carrier.transmitter.frequency_hz).is_near_field
 }
 
 // Whether `dbm` is the carrier's power, less what the filter takes off, and less the duplexer's

@@ -809,3 +809,46 @@ test "taking a transmitter out of the file leaves exactly what its row says" (
     }
   }
 }
+
+test "a verdict with no note for the intercept is the same with any intercept" (
+  mounts: Mounts,
+  radios: Radios,
+  max_order: Order,
+  intercept_dbm: site.Dbm,
+) {
+  mast = Site { ..site_of(mounts, radios, max_order), limit_dbm: -119.0 }
+  var entered = copy mast
+  for edit antenna in entered.antennas {
+    for edit receiver in antenna.receivers { receiver.intercept_dbm = intercept_dbm }
+  }
+
+  verdicts = verdict.of(entered)
+  for at, was in verdict.of(mast) {
+    expect not verdicts[at].rests_on_default_intercept
+    if not was.rests_on_default_intercept {
+      expect verdict.Verdict { ..verdicts[at], receiver: was.receiver } == was
+    }
+  }
+}
+
+test "a verdict with no note for the near field is the same whatever such a path loses" (
+  mounts: Mounts,
+  radios: Radios,
+  max_order: Order,
+  isolation_db: LossDb,
+) {
+  mast = Site { ..site_of(mounts, radios, max_order), limit_dbm: -119.0 }
+
+  // No carrier is above 140 MHz, so these pairs are near field for all of them.
+  var surveyed = copy mast
+  for at, a in mast.antennas {
+    for b in mast.antennas[..at].filter(b => coupling.on(mast, a, b, 140_000_000).is_near_field) {
+      surveyed.measured.push(Measurement { between: [a.name, b.name], isolation_db })
+    }
+  }
+
+  verdicts = verdict.of(site.parse(json.encode(surveyed)))
+  for at, was in verdict.of(mast) {
+    if not was.rests_on_near_field { expect verdicts[at] == was }
+  }
+}

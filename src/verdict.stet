@@ -11,9 +11,9 @@ pub data Verdict {
   receiver: Receiver,
   limit_dbm: Dbm,
   total: Total,
-  rests_on_near_field: Bool,  // A carrier in one of its products came by a near-field path.
-  rests_on_default_intercept: Bool,  // It has no intercept, and a product whose level needs one.
-  more_filter_db: Int? = 0,  // This is none if no filter would help.
+  rests_on_near_field: Bool,
+  rests_on_default_intercept: Bool,
+  more_filter_db: Int? = 0,    // This is none if no filter would help.
   outages: List<Outage> = [],  // If it fails, there's one for each transmitter in its products.
 }
 
@@ -206,11 +206,23 @@ pub spec fn is_verdict_on(
       == judged.limit_dbm
     and is_total_of(judged.total, levels_of(reception.predictions))
     and judged.passes() == not (judged.total.dbm > judged.limit_dbm)
+    and has_right_notes(judged, reception)
     and if judged.passes() {
       judged.more_filter_db == 0 and judged.outages.is_empty()
     } else {
       are_outages_of(judged.outages, reception, carriers)
     }
+}
+
+spec fn has_right_notes(judged: Verdict, reception: Reception) -> Bool {
+  has_near_carrier = any signal, incident in reception.incidents {
+    incident.is_near_field and takes_part(signal, reception)
+  }
+
+  has_mix = any listed in reception.predictions { products.order_of(listed.product.terms) > 1 }
+  judged.rests_on_near_field == has_near_carrier
+    and judged.rests_on_default_intercept
+      == (has_mix and reception.listener.receiver.intercept_dbm is none)
 }
 
 // Whether a failing receiver passes with this much more filter, and fails with 1 dB less. If
