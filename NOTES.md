@@ -38,6 +38,8 @@
   transmitter or in corroded metal have the same frequencies, but their levels aren't modeled.
 - There's no limit on the work, and no level below which a product is left out. README.md has to say
   what a large site costs.
+- A site gets its empty lists in under two seconds if no product of any frequencies between its
+  lowest carrier and its highest could reach a receiver. Only millions of paths take longer.
 - A product that lands in several passbands is listed under each of those receivers.
 - Two transmitters on one frequency are two signals.
 - A duplexer has its own figure, `duplexer_db`. A transmitter on a receiver's own antenna reaches it

@@ -20,8 +20,9 @@ line or a file that can't be read, 3 if output was lost, and 4 if a receiver fai
 closed pipe, as with `| head`, ends it quietly with 141.
 
 ## Verdicts
-Give each receiver a `limit_dbm`, or put one at the top of the site for all that have none. Either is
-from -1,000 to 0. Then `tmp/main --verdict examples/repeater.json` prints this in place of the report:
+Give each receiver a `limit_dbm`, or put one at the top of the site for all that have none. Either
+is from -1,000 to 0. Then `tmp/main --verdict examples/repeater.json` prints this in place of the
+report:
 
     Verdicts, up to order 3
     Receiver  Products  Total dBm  Limit dBm  Margin dB  More filter dB  Verdict  Note
@@ -67,8 +68,9 @@ list of `antennas`, and an optional `limit_dbm` and [`measured`](#measured-isola
 no default is required, and an unknown one is refused. Write `max_order`, `frequency_hz`, `low_hz`
 and `high_hz` in digits alone, with no point or exponent: `460100000`, and not `460.1e6`.
 
-A frequency that was typed in MHz is refused, and so is a limit without its minus sign. **A figure
-in kHz can still get through,** since `155000` is read as 155 kHz, and it can give a false pass.
+`frequency_hz` and `high_hz` must be at least 100,000, and a limit at most 0, which catches `155` for
+155 MHz and `119` for -119 dBm. **A figure in kHz can still get through,** since `155000` is read as
+155 kHz, and it can give a false pass.
 
 | Antenna | Meaning | Default |
 |-|-|-|
@@ -211,6 +213,10 @@ Proved:
   its own limit or else the site's, and fails just when its total is above that.
 - A total counts each of the receiver's products once, and is never below any of them. So a receiver
   never passes while one of them is above its limit.
+- A verdict is marked `near field` just when a carrier in one of its products came by a path that's
+  marked so, which a measured one never is. Which estimated paths are marked is only tested.
+- A verdict is marked `default intercept` just when the receiver has no `intercept_dbm`, and has a
+  product above order 1.
 - With its More filter figure added to `rejection_db`, a receiver passes, and with 1 dB less it
   fails. With `no help`, it fails with the most that could be added. That no smaller figure would
   pass, and that the program adds the two figures as you would, are only tested.
@@ -227,6 +233,7 @@ That catches a slip in the code, but that those formulas are the right ones is o
 
 Only tested:
 - Decoding the JSON, the wording of its refusals, and that the order of its fields doesn't matter.
+- That the default intercept is 20 dBm, and that an entered one takes its place.
 - Which ways of typing a name look the same, and so count as one name.
 - The directions, gains and free-space losses, and so an estimated path's loss before the cap.
 - That turning the whole mast changes no loss. Rounding can still change a path that's almost
@@ -234,13 +241,15 @@ Only tested:
 - The printed report: that it shows every product, its Directions and Coupling tables, its notes,
   the order of its antennas, transmitters and receivers, and that each formula can be read in just
   one way.
-- The printed verdicts: their margins, the order of their rows, which five transmitters are shown,
-  the pass or fail beside each of those, and the exit code.
+- The printed verdicts: their margins, how their notes are printed, the order of their rows, which
+  five transmitters are shown, the pass or fail beside each of those, and the exit code.
 
 [test/reference.py](test/reference.py) compares every cell of the report with a separate model, on
 542 sites at orders 1 to 9, and every cell of the verdicts on 361. Some of those have
 measurements. [test/large.py](test/large.py) follows the advice on a site of 40 repeaters, and
-reads a figure for every pair of 400 antennas. None of it has been compared with a real mast.
+reads a figure for every pair of 400 antennas. [test/out_of_reach.py](test/out_of_reach.py) times
+receivers that no product could reach, at orders up to 1,000. None of it has been compared with a
+real mast.
 
 Checked on every run: the file's ranges and the form of its names, that each loss and total is a
 number, and that the figures that go into each level are in range. Given those checks, every
