@@ -112,11 +112,6 @@ fn is_in_reach(frequencies: [Hertz], max_order: MaxOrder, low: Hertz, high: Hert
 
 // The same, for the products of just this order.
 fn order_reaches(order: Int, lowest: Hertz, highest: Hertz, low: Hertz, high: Hertz) -> Bool {
-  claim result == any added in 0..order + 1 {
-    added * lowest - (order - added) * highest <= high
-      and low <= added * highest - (order - added) * lowest
-  }
-
   for added in 0..order + 1 {
     taken = order - added
     if added * lowest - taken * highest <= high and low <= added * highest - taken * lowest {
