@@ -53,7 +53,21 @@ pub fn of(mast: Site) -> List<Verdict> {
   // So `judge` can't fail.
   proof limits_are_kept(estimate.listeners_on(mast.antennas), found.receptions)
 
-  found.receptions.map(reception => judge(mast, found.carriers, reception))
+  judge_all(mast, found.carriers, found.receptions)
+}
+
+fn judge_all(mast: Site, carriers: [Carrier], receptions: [Reception]) -> List<Verdict> {
+  proved require every reception in receptions { is_right(reception, mast, carriers) }
+
+  claim succeeds
+    == (mast.limit_dbm is not none
+      or receptions.all(each => each.listener.receiver.limit_dbm is not none))
+  claim if succeeds {
+    result.size == receptions.size
+      and every at, reception in receptions { is_verdict_on(result[at], reception, mast, carriers) }
+  }
+
+  receptions.map(reception => judge(mast, carriers, reception))
 }
 
 fn check_limits(mast: Site) {

@@ -27,9 +27,16 @@ proof fn carrier_arrives(
       receiver.rejection_db
     }
 
+    loss_leaves_no_more(power_dbm, path_db, filter_db)
     less_loss_leaves_more(power_dbm, path_db, from.null_depth_db, filter_db, receiver.rejection_db)
     less_loss_leaves_more(power_dbm, path_db, to.null_depth_db, filter_db, receiver.rejection_db)
+  } else {
+    loss_leaves_no_more(carrier.transmitter.power_dbm, receiver.rejection_db, receiver.duplexer_db)
   }
+}
+
+proof fn loss_leaves_no_more(dbm: Dbm, first: coupling.Loss, second: LossDb) {
+  claim dbm - first <= dbm and dbm - first - second <= dbm
 }
 
 // Rounding keeps two results in order.
