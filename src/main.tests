@@ -13,6 +13,25 @@ fn with_tool(scene: fn()) {
   scenarios.run(main, autostart: false, files: [("site.json", example)], scene)
 }
 
+// Each of these four gives main a site on standard input, and expects just this output.
+fn expect_report(source: Str, stdout: Str) { expect_result("-", source, CommandResult { stdout }) }
+
+fn expect_passing(source: Str, stdout: Str) {
+  expect_result("--verdict -", source, CommandResult { stdout })
+}
+
+fn expect_failing(source: Str, stdout: Str) {
+  expect_result("--verdict -", source, CommandResult { exit_code: 4, stdout })
+}
+
+fn expect_refusal(source: Str, message: Str, arguments: Str = "-") {
+  expect_result(arguments, source, CommandResult { exit_code: 1, stderr: "mastmix: {message}\n" })
+}
+
+fn expect_result(arguments: Str, source: Str, expected: CommandResult) {
+  with_tool(() => { expect run_command(arguments, input: source) == expected })
+}
+
 test "the example, from a file or from standard input" with scenarios {
   with_tool(() => {
     expect run_command("site.json") == CommandResult { stdout: example_report }
@@ -25,9 +44,7 @@ test "limits don't change the report or its exit code" with scenarios {
     .replace(`"max_order": 5`, `"max_order": 5, "limit_dbm": -107`)
     .replace(`"rejection_db": 25`, `"rejection_db": 25, "limit_dbm": -119`)
 
-  with_tool(() => {
-    expect run_command("-", input: source) == CommandResult { stdout: example_report }
-  })
+  expect_report(source, example_report)
 }
 
 test "each failure has its exit code, and prints no report" with scenarios {
@@ -50,9 +67,7 @@ test "a reader that goes away ends the tool with 141" with scenarios {
 }
 
 test "a duplexer takes down its own transmitter, and no other antenna's" with scenarios {
-  with_tool(() => {
-    expect run_command("-", input: repeater) == CommandResult { stdout: repeater_report }
-  })
+  expect_report(repeater, repeater_report)
 }
 
 test "a duplexer is in addition to the receiver's filter" with scenarios {
@@ -62,9 +77,7 @@ test "a duplexer is in addition to the receiver's filter" with scenarios {
     .replace(" -1.05", "-61.05")
     .replace("-40.97", "-83.47")
 
-  with_tool(() => {
-    expect run_command("-", input: source) == CommandResult { stdout }
-  })
+  expect_report(source, stdout)
 }
 
 test "a frequency with a point or an exponent is refused, with how to write it" with scenarios {
@@ -74,10 +87,7 @@ test "a frequency with a point or an exponent is refused, with how to write it" 
   )
 
   advice = "must be a whole number in digits alone, with no point or exponent"
-  with_tool(() => {
-    expect run_command("-", input: repeater.replace(before, after))
-      == CommandResult { exit_code: 1, stderr: "mastmix: antennas[0].{place}: {advice}\n" }
-  })
+  expect_refusal(repeater.replace(before, after), "antennas[0].{place}: {advice}")
 }
 
 test "--verdict exits with 4 just when a receiver fails" with scenarios {
@@ -104,17 +114,7 @@ test "--verdict needs a limit for each receiver, even one with no products" with
 }
 
 test "a site with no receivers has no verdicts" with scenarios {
-  with_tool(() => {
-    expect run_command("--verdict -", input: `{"max_order": 3, "antennas": []}`)
-      == CommandResult { stdout: "Verdicts, up to order 3\nNone.\n" }
-  })
-}
-
-// Expects this site to fail, and to print just this.
-fn expect_failing(source: Str, stdout: Str) {
-  with_tool(() => {
-    expect run_command("--verdict -", input: source) == CommandResult { exit_code: 4, stdout }
-  })
+  expect_passing(`{"max_order": 3, "antennas": []}`, "Verdicts, up to order 3\nNone.\n")
 }
 
 test "the repeater's verdict" with scenarios { expect_failing(repeater, repeater_verdict) }
@@ -290,15 +290,11 @@ test "the weakest products still have a total" with scenarios {
 
     """
 
-  with_tool(() => {
-    expect run_command("--verdict -", input: source) == CommandResult { stdout }
-  })
+  expect_passing(source, stdout)
 }
 
 test "a measurement carries through to the levels, the verdicts and their advice" with scenarios {
-  with_tool(() => {
-    expect run_command("-", input: measured) == CommandResult { stdout: measured_report }
-  })
+  expect_report(measured, measured_report)
 
   stdout = """
     Verdicts, up to order 3
@@ -335,9 +331,7 @@ test "a measurement can make a receiver pass, where a filter is no help" with sc
 
     """
 
-  with_tool(() => {
-    expect run_command("--verdict -", input: source) == CommandResult { stdout }
-  })
+  expect_passing(source, stdout)
 }
 
 // Three dipoles in a row, with these measurements.
@@ -381,11 +375,8 @@ test "a measurement changes just its own pair's rows, and an empty list changes 
     """
 
   stdout = estimated.replace("11.95  near field", " 9.00  measured").replace("-37.44", "-31.53")
-  with_tool(() => {
-    expect run_command("-", input: row_of_three("")) == CommandResult { stdout: estimated }
-    expect run_command("-", input: row_of_three(`{"between": ["b", "a"], "isolation_db": 9}`))
-      == CommandResult { stdout }
-  })
+  expect_report(row_of_three(""), estimated)
+  expect_report(row_of_three(`{"between": ["b", "a"], "isolation_db": 9}`), stdout)
 }
 
 test "a bad measurement is a mistake in the site" with scenarios {
@@ -404,10 +395,7 @@ test "a bad measurement is a mistake in the site" with scenarios {
     ),
   )
 
-  with_tool(() => {
-    expect run_command("-", input: row_of_three(entries))
-      == CommandResult { exit_code: 1, stderr: "mastmix: {message}\n" }
-  })
+  expect_refusal(row_of_three(entries), message)
 }
 
 // Level and 3 m apart, so 2*A - B fails the receiver by 144 dB.
@@ -436,10 +424,7 @@ test "a slip in units is a mistake in the site, with or without --verdict" with 
     ),
   )
 
-  with_tool(() => {
-    expect run_command(each("-", "--verdict -"), input: source)
-      == CommandResult { exit_code: 1, stderr: "mastmix: {message}\n" }
-  })
+  expect_refusal(source, message, each("-", "--verdict -"))
 }
 
 // The same at UHF, with collinears and a 30 dB filter. The receiver's antenna is 1 m higher.
@@ -501,15 +486,6 @@ test "each pattern's near field is in wavelengths of the transmitter" with scena
   })
 }
 
-// Expects this site's one receiver to pass, with this row.
-fn expect_passing(source: Str, row: Str) {
-  headings = "Receiver  Products  Total dBm  Limit dBm  Margin dB  More filter dB  Verdict  Note"
-  with_tool(() => {
-    expect run_command("--verdict -", input: source)
-      == CommandResult { stdout: "Verdicts, up to order 3\n{headings}\n{row}\n" }
-  })
-}
-
 test "a pass between panels that are back to back says that it's near field" with scenarios {
   source = two_dipoles
     .replace("dipole", "panel")
@@ -517,25 +493,36 @@ test "a pass between panels that are back to back says that it's near field" wit
     .replace(`"east_m": 3`, `"east_m": 0.3, "azimuth_deg": 90`)
     .replace(`"R"`, `"R", "rejection_db": 50, "intercept_dbm": 20`)
 
-  expect_passing(
-    source,
-    "R                1    -120.45    -119.00       1.45               0  pass     near field",
-  )
+  stdout = """
+    Verdicts, up to order 3
+    Receiver  Products  Total dBm  Limit dBm  Margin dB  More filter dB  Verdict  Note
+    R                1    -120.45    -119.00       1.45               0  pass     near field
+
+    """
+
+  expect_passing(source, stdout)
 }
 
-test "a pass that rests on the default intercept says so, after any near field" with scenarios {
-  (source, row) = each(
-    (
-      two_dipoles.replace(`"R"`, `"R", "rejection_db": 55`),
-      "R                1    -128.55    -119.00       9.55               0  pass     default intercept",
-    ),
-    (
-      two_collinears(),
-      "R                1    -137.28    -119.00      18.28               0  pass     near field; default intercept",
-    ),
-  )
+test "a pass that rests on the default intercept says so" with scenarios {
+  stdout = """
+    Verdicts, up to order 3
+    Receiver  Products  Total dBm  Limit dBm  Margin dB  More filter dB  Verdict  Note
+    R                1    -128.55    -119.00       9.55               0  pass     default intercept
 
-  expect_passing(source, row)
+    """
+
+  expect_passing(two_dipoles.replace(`"R"`, `"R", "rejection_db": 55`), stdout)
+}
+
+test "a pass with both notes has the near field first" with scenarios {
+  stdout = """
+    Verdicts, up to order 3
+    Receiver  Products  Total dBm  Limit dBm  Margin dB  More filter dB  Verdict  Note
+    R                1    -137.28    -119.00      18.28               0  pass     near field; default intercept
+
+    """
+
+  expect_passing(two_collinears(), stdout)
 }
 
 test "a note is only for what the receiver's own products rest on" with scenarios {
