@@ -1,5 +1,7 @@
 // These tests run the real main on a simulated machine.
+import json
 import server/scenarios { CommandResult, run_command, start_command }
+import ./site { Receiver, Site }
 
 const example: Str = embed "../examples/hilltop.json"
 const example_report: Str = embed "../examples/hilltop.txt"
@@ -40,17 +42,20 @@ test "the example, from a file or from standard input" with scenarios {
 }
 
 test "limits don't change the report or its exit code" with scenarios {
-  source = example
-    .replace(`"max_order": 5`, `"max_order": 5, "limit_dbm": -107`)
-    .replace(`"rejection_db": 25`, `"rejection_db": 25, "limit_dbm": -119`)
-
-  expect_report(source, example_report)
+  var mast = json.decode<Site>(example)
+  mast.limit_dbm = -107.0
+  mast.antennas[0].receivers[0].limit_dbm = -119.0
+  expect_report(json.encode(mast), example_report)
 }
 
-test "each failure has its exit code, and prints no report" with scenarios {
+test "a mistake in the site exits with 1, and prints no report" with scenarios {
+  var mast = json.decode<Site>(example)
+  mast.antennas[1].transmitters[1].name = "pager"
+  expect_refusal(json.encode(mast), `two transmitters are named "pager"`)
+}
+
+test "a missing file or a wrong command line exits with 2" with scenarios {
   with_tool(() => {
-    expect run_command("-", input: example.replace("roads", "pager"))
-      == CommandResult { exit_code: 1, stderr: "mastmix: two transmitters are named \"pager\"\n" }
     expect run_command("x")
       == CommandResult { exit_code: 2, stderr: "mastmix: \"x\": no such file or folder\n" }
     expect run_command("").exit_code == 2
@@ -71,46 +76,82 @@ test "a duplexer takes down its own transmitter, and no other antenna's" with sc
 }
 
 test "a duplexer is in addition to the receiver's filter" with scenarios {
-  source = repeater.replace(`"duplexer_db": 80`, `"duplexer_db": 62.5, "rejection_db": 20`)
-  stdout = repeater_report
-    .replace(" -0.97", "-60.97")
-    .replace(" -1.05", "-61.05")
-    .replace("-40.97", "-83.47")
+  var mast = json.decode<Site>(repeater)
+  edit receiver = mast.antennas[0].receivers[0]
+  receiver.duplexer_db = 62.5
+  receiver.rejection_db = 20.0
 
-  expect_report(source, stdout)
+  stdout = """
+    Directions, in the frame of the first antenna
+    From      To        Distance m  Azimuth  Elevation  Gain dBi  Note
+    repeater  west            3.00   -90.00       0.00      2.15
+    west      repeater        3.00    90.00       0.00      2.15
+
+    Coupling
+    Transmitter  From      To               MHz  Free space dB  Loss dB  Note
+    fire-tx      repeater  west      460.100000          35.25    30.95
+    roads        west      repeater  461.100000          35.27    30.97
+    bus          west      repeater  463.100000          35.30    31.00
+    taxi         west      repeater  464.100000          35.32    31.02
+
+    Receiver fire-rx on repeater, 465.093750 to 465.106250 MHz, up to order 3
+           MHz  Order  Level dBm  Product                 Note
+    465.100000      3     -60.97  2*bus - roads
+    465.100000      3     -61.05  2*taxi - bus
+    465.100000      3     -83.47  roads + taxi - fire-tx
+
+    """
+
+  expect_report(json.encode(mast), stdout)
+}
+
+// A site with these figures typed into it. Each default is one that's accepted.
+fn typed_site(
+  frequency_hz: Str = "155000000",
+  low_hz: Str = "153993750",
+  high_hz: Str = "154006250",
+  own_limit_dbm: Str = "-119",
+  site_limit_dbm: Str = "-119",
+) -> Text {
+  """
+    \{"max_order": 3, "limit_dbm": {site_limit_dbm}, "antennas": [
+      \{"name": "tx", "height_m": 30, "pattern": "dipole", "null_depth_db": 30,
+        "transmitters": [
+          \{"name": "A", "frequency_hz": {frequency_hz}, "power_dbm": 47},
+          \{"name": "B", "frequency_hz": {frequency_hz}, "power_dbm": 47}]},
+      \{"name": "rx", "height_m": 30, "east_m": 3, "pattern": "dipole", "null_depth_db": 30,
+        "receivers": [
+          \{"name": "R", "low_hz": {low_hz}, "high_hz": {high_hz}, "limit_dbm": {own_limit_dbm}}]}]}
+    """
 }
 
 test "a frequency with a point or an exponent is refused, with how to write it" with scenarios {
-  (before, after, place) = each(
-    ("460100000", "460.1e6", "transmitters[0].frequency_hz"),
-    ("465093750", "465.09375", "receivers[0].low_hz"),
+  (source, place) = each(
+    (typed_site(frequency_hz: "460.1e6"), "antennas[0].transmitters[0].frequency_hz"),
+    (typed_site(low_hz: "465.09375"), "antennas[1].receivers[0].low_hz"),
   )
 
   advice = "must be a whole number in digits alone, with no point or exponent"
-  expect_refusal(repeater.replace(before, after), "antennas[0].{place}: {advice}")
+  expect_refusal(source, "{place}: {advice}")
 }
 
 test "--verdict exits with 4 just when a receiver fails" with scenarios {
-  (limit, exit_code) = each((-97, 4), (-96, 0))
-  source = example.replace(`"max_order": 5`, "\"max_order\": 5, \"limit_dbm\": {limit}")
+  (limit_dbm, exit_code) = each((-97.0, 4), (-96.0, 0))
+  mast = Site { ..json.decode<Site>(example), limit_dbm }
   with_tool(() => {
-    expect run_command("--verdict -", input: source).exit_code == exit_code
+    expect run_command("--verdict -", input: json.encode(mast)).exit_code == exit_code
   })
 }
 
 test "--verdict needs a limit for each receiver, even one with no products" with scenarios {
-  source = example.replace(
-    `"rejection_db": 25}`,
-    `"rejection_db": 25, "limit_dbm": -119}, {"name": "idle", "low_hz": 900000, "high_hz": 900000}`,
-  )
-
   advice = "needs a limit_dbm, of its own or at the top of the site"
-  with_tool(() => {
-    expect run_command("--verdict site.json")
-      == CommandResult { exit_code: 1, stderr: "mastmix: receiver \"fire\" {advice}\n" }
-    expect run_command("--verdict -", input: source)
-      == CommandResult { exit_code: 1, stderr: "mastmix: receiver \"idle\" {advice}\n" }
-  })
+  expect_refusal(example, "receiver \"fire\" {advice}", "--verdict site.json")
+
+  var mast = json.decode<Site>(example)
+  edit receivers = mast.antennas[0].receivers
+  receivers[0].limit_dbm = -119.0
+  receivers.push(Receiver { name: "idle", low_hz: 900_000, high_hz: 900_000 })
+  expect_refusal(json.encode(mast), "receiver \"idle\" {advice}", "--verdict -")
 }
 
 test "a site with no receivers has no verdicts" with scenarios {
@@ -278,10 +319,19 @@ test "the five transmitters that would help most are shown" with scenarios {
 }
 
 test "the weakest products still have a total" with scenarios {
-  source = repeater
-    .replace(`"duplexer_db": 80`, `"duplexer_db": 1000, "rejection_db": 1000`)
-    .replace(`"limit_dbm": -119`, `"limit_dbm": -1000`)
-    .replace(`"power_dbm": 44`, `"power_dbm": -200`)
+  source = """
+    \{"max_order": 3, "antennas": [
+      \{"name": "repeater", "height_m": 30, "east_m": 1.5, "pattern": "dipole", "null_depth_db": 30,
+        "transmitters": [\{"name": "fire-tx", "frequency_hz": 460100000, "power_dbm": 47}],
+        "receivers": [
+          \{"name": "fire-rx", "low_hz": 465093750, "high_hz": 465106250, "duplexer_db": 1000,
+            "rejection_db": 1000, "limit_dbm": -1000}]},
+      \{"name": "west", "height_m": 30, "east_m": -1.5, "pattern": "dipole", "null_depth_db": 30,
+        "transmitters": [
+          \{"name": "taxi", "frequency_hz": 464100000, "power_dbm": -200},
+          \{"name": "bus", "frequency_hz": 463100000, "power_dbm": -200},
+          \{"name": "roads", "frequency_hz": 461100000, "power_dbm": -200}]}]}
+    """
 
   stdout = """
     Verdicts, up to order 3
@@ -374,8 +424,31 @@ test "a measurement changes just its own pair's rows, and an empty list changes 
 
     """
 
-  stdout = estimated.replace("11.95  near field", " 9.00  measured").replace("-37.44", "-31.53")
   expect_report(row_of_three(""), estimated)
+
+  stdout = """
+    Directions, in the frame of the first antenna
+    From  To  Distance m  Azimuth  Elevation  Gain dBi  Note
+    a     b         1.00    90.00       0.00      2.15
+    a     c         2.50    90.00       0.00      2.15
+    b     a         1.00   -90.00       0.00      2.15
+    b     c         1.50    90.00       0.00      2.15
+    c     a         2.50   -90.00       0.00      2.15
+    c     b         1.50   -90.00       0.00      2.15
+
+    Coupling
+    Transmitter  From  To         MHz  Free space dB  Loss dB  Note
+    police       a     b   155.000000          16.25     9.00  measured
+    police       a     c   155.000000          24.21    19.91
+    roads        c     a   156.000000          24.27    19.97
+    roads        c     b   156.000000          19.83    15.53  near field
+
+    Receiver fire on b, 153.993750 to 154.006250 MHz, up to order 3
+           MHz  Order  Level dBm  Product           Note
+    154.000000      3     -31.53  2*police - roads
+
+    """
+
   expect_report(row_of_three(`{"between": ["b", "a"], "isolation_db": 9}`), stdout)
 }
 
@@ -398,52 +471,49 @@ test "a bad measurement is a mistake in the site" with scenarios {
   expect_refusal(row_of_three(entries), message)
 }
 
-// Level and 3 m apart, so 2*A - B fails the receiver by 144 dB.
-const two_dipoles = """
-  \{"max_order": 3, "limit_dbm": -119, "antennas": [
-    \{"name": "tx", "height_m": 30, "pattern": "dipole", "null_depth_db": 30, "transmitters": [
-      \{"name": "A", "frequency_hz": 155000000, "power_dbm": 47},
-      \{"name": "B", "frequency_hz": 156000000, "power_dbm": 47}]},
-    \{"name": "rx", "east_m": 3, "height_m": 30, "pattern": "dipole", "null_depth_db": 30,
-      "receivers": [\{"name": "R", "low_hz": 153993750, "high_hz": 154006250}]}]}
-  """
-
 test "a slip in units is a mistake in the site, with or without --verdict" with scenarios {
   in_hertz = "is in hertz, and must be at least 100000"
   no_minus = "must be at most 0. Is its minus sign missing?"
   (source, message) = each(
-    (two_dipoles.replace("000000,", ","), "antennas[0].transmitters[0].frequency_hz: {in_hertz}"),
-    (
-      two_dipoles.replace("153993750", "99000").replace("154006250", "99999"),
-      "antennas[1].receivers[0].high_hz: {in_hertz}",
-    ),
-    (two_dipoles.replace("-119", "119"), "limit_dbm: {no_minus}"),
-    (
-      two_dipoles.replace(`"R"`, `"R", "limit_dbm": 30.5`),
-      "antennas[1].receivers[0].limit_dbm: {no_minus}",
-    ),
+    (typed_site(frequency_hz: "155"), "antennas[0].transmitters[0].frequency_hz: {in_hertz}"),
+    (typed_site(low_hz: "99000", high_hz: "99999"), "antennas[1].receivers[0].high_hz: {in_hertz}"),
+    (typed_site(site_limit_dbm: "119"), "limit_dbm: {no_minus}"),
+    (typed_site(own_limit_dbm: "30.5"), "antennas[1].receivers[0].limit_dbm: {no_minus}"),
   )
 
   expect_refusal(source, message, each("-", "--verdict -"))
 }
 
-// The same at UHF, with collinears and a 30 dB filter. The receiver's antenna is 1 m higher.
-fn two_collinears() -> Text {
-  two_dipoles
-    .replace("dipole", "collinear")
-    .replace("155000000", "461000000")
-    .replace("156000000", "462000000")
-    .replace(
-      `153993750, "high_hz": 154006250`,
-      `459993750, "high_hz": 460006250, "rejection_db": 30`,
-    )
-    .replace(`3, "height_m": 30`, `3, "height_m": 31`)
-}
+const two_collinears = """
+  \{"max_order": 3, "limit_dbm": -119, "antennas": [
+    \{"name": "tx", "height_m": 30, "pattern": "collinear", "null_depth_db": 30,
+      "transmitters": [
+        \{"name": "A", "frequency_hz": 461000000, "power_dbm": 47},
+        \{"name": "B", "frequency_hz": 462000000, "power_dbm": 47}]},
+    \{"name": "rx", "height_m": 31, "east_m": 3, "pattern": "collinear", "null_depth_db": 30,
+      "receivers": [
+        \{"name": "R", "low_hz": 459993750, "high_hz": 460006250, "rejection_db": 30}]}]}
+  """
 
 test "collinears 3 m apart are in each other's near field" with scenarios {
-  with_tool(() => {
-    expect run_command("-", input: two_collinears()).stdout.count("  near field\n") == 2
-  })
+  stdout = """
+    Directions, in the frame of the first antenna
+    From  To  Distance m  Azimuth  Elevation  Gain dBi  Note
+    rx    tx        3.16   -90.00     -18.43     -6.85
+    tx    rx        3.16    90.00      18.43     -6.85
+
+    Coupling
+    Transmitter  From  To         MHz  Free space dB  Loss dB  Note
+    A            tx    rx  461.000000          35.72    49.42  near field
+    B            tx    rx  462.000000          35.74    49.44  near field
+
+    Receiver R on rx, 459.993750 to 460.006250 MHz, up to order 3
+           MHz  Order  Level dBm  Product  Note
+    460.000000      3    -137.28  2*A - B
+
+    """
+
+  expect_report(two_collinears, stdout)
 }
 
 test "each pattern's near field is in wavelengths of the transmitter" with scenarios {
@@ -487,11 +557,18 @@ test "each pattern's near field is in wavelengths of the transmitter" with scena
 }
 
 test "a pass between panels that are back to back says that it's near field" with scenarios {
-  source = two_dipoles
-    .replace("dipole", "panel")
-    .replace(`"tx"`, `"tx", "azimuth_deg": 270`)
-    .replace(`"east_m": 3`, `"east_m": 0.3, "azimuth_deg": 90`)
-    .replace(`"R"`, `"R", "rejection_db": 50, "intercept_dbm": 20`)
+  source = """
+    \{"max_order": 3, "limit_dbm": -119, "antennas": [
+      \{"name": "tx", "height_m": 30, "azimuth_deg": 270, "pattern": "panel", "null_depth_db": 30,
+        "transmitters": [
+          \{"name": "A", "frequency_hz": 155000000, "power_dbm": 47},
+          \{"name": "B", "frequency_hz": 156000000, "power_dbm": 47}]},
+      \{"name": "rx", "height_m": 30, "east_m": 0.3, "azimuth_deg": 90, "pattern": "panel",
+        "null_depth_db": 30,
+        "receivers": [
+          \{"name": "R", "low_hz": 153993750, "high_hz": 154006250, "rejection_db": 50,
+            "intercept_dbm": 20}]}]}
+    """
 
   stdout = """
     Verdicts, up to order 3
@@ -504,6 +581,17 @@ test "a pass between panels that are back to back says that it's near field" wit
 }
 
 test "a pass that rests on the default intercept says so" with scenarios {
+  source = """
+    \{"max_order": 3, "limit_dbm": -119, "antennas": [
+      \{"name": "tx", "height_m": 30, "pattern": "dipole", "null_depth_db": 30,
+        "transmitters": [
+          \{"name": "A", "frequency_hz": 155000000, "power_dbm": 47},
+          \{"name": "B", "frequency_hz": 156000000, "power_dbm": 47}]},
+      \{"name": "rx", "height_m": 30, "east_m": 3, "pattern": "dipole", "null_depth_db": 30,
+        "receivers": [
+          \{"name": "R", "low_hz": 153993750, "high_hz": 154006250, "rejection_db": 55}]}]}
+    """
+
   stdout = """
     Verdicts, up to order 3
     Receiver  Products  Total dBm  Limit dBm  Margin dB  More filter dB  Verdict  Note
@@ -511,7 +599,7 @@ test "a pass that rests on the default intercept says so" with scenarios {
 
     """
 
-  expect_passing(two_dipoles.replace(`"R"`, `"R", "rejection_db": 55`), stdout)
+  expect_passing(source, stdout)
 }
 
 test "a pass with both notes has the near field first" with scenarios {
@@ -522,7 +610,7 @@ test "a pass with both notes has the near field first" with scenarios {
 
     """
 
-  expect_passing(two_collinears(), stdout)
+  expect_passing(two_collinears, stdout)
 }
 
 test "a note is only for what the receiver's own products rest on" with scenarios {
