@@ -33,3 +33,15 @@ pub fn aim(antenna: Antenna, azimuth_deg: F64, elevation_deg: F64) -> Vector {
 pub fn placed(antenna: Antenna, at: Vector) -> Antenna {
   Antenna { ..antenna, east_m: at.x, north_m: at.y, height_m: at.z }
 }
+
+// A site file whose two antennas are in each other's near field.
+pub const two_collinears = """
+  \{"max_order": 3, "limit_dbm": -119, "antennas": [
+    \{"name": "tx", "height_m": 30, "pattern": "collinear", "null_depth_db": 30,
+      "transmitters": [
+        \{"name": "A", "frequency_hz": 461000000, "power_dbm": 47},
+        \{"name": "B", "frequency_hz": 462000000, "power_dbm": 47}]},
+    \{"name": "rx", "height_m": 31, "east_m": 3, "pattern": "collinear", "null_depth_db": 30,
+      "receivers": [
+        \{"name": "R", "low_hz": 459993750, "high_hz": 460006250, "rejection_db": 30}]}]}
+  """
