@@ -1,4 +1,4 @@
-import ./helpers { dipole_at, is_near }
+import ./helpers { dipole_at, is_near, sharing }
 
 // Two 40 dBm transmitters are stacked above a receiving dipole, so each path is capped at 30 dB.
 fn stacked(receiver: Receiver) -> Site {
@@ -39,16 +39,6 @@ test "a transmitter on the receiver's own antenna has no path loss" {
   mast.antennas.truncate(1)
   mast.antennas[0].receivers.push(receiver)
   expect heard(mast) == [(149_000_000, -23.0)]
-}
-
-// A at 155 MHz and B at 156 MHz share an antenna with the receivers.
-fn sharing(a_dbm: Dbm, b_dbm: Dbm, receivers: List<Receiver>) -> Site {
-  a = Transmitter { name: "A", frequency_hz: 155_000_000, power_dbm: a_dbm }
-  b = Transmitter { name: "B", frequency_hz: 156_000_000, power_dbm: b_dbm }
-  Site {
-    max_order: 3,
-    antennas: [Antenna { ..dipole_at(0.0, 0.0, 30.0), transmitters: [a, b], receivers }],
-  }
 }
 
 test "a duplexer belongs to its own receiver, even if another shares the antenna" {

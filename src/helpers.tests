@@ -1,5 +1,5 @@
 import vectors
-import ./site { Antenna, Meters }
+import ./site { Antenna, Dbm, Meters, Receiver, Site, Transmitter }
 
 // Whether two figures agree to the hundredth, which is how the expected ones are written.
 pub fn is_near(actual: F64, expected: F64) -> Bool { (actual - expected).abs() <= 0.01 }
@@ -7,6 +7,16 @@ pub fn is_near(actual: F64, expected: F64) -> Bool { (actual - expected).abs() <
 // An upright dipole that faces north.
 pub fn dipole_at(east_m: Meters, north_m: Meters, height_m: Meters) -> Antenna {
   Antenna { name: "dipole", east_m, north_m, height_m, pattern: :dipole, null_depth_db: 30.0 }
+}
+
+// A at 155 MHz and B at 156 MHz share an antenna with the receivers, so 2A - B is at 154 MHz.
+pub fn sharing(a_dbm: Dbm, b_dbm: Dbm, receivers: List<Receiver>) -> Site {
+  a = Transmitter { name: "A", frequency_hz: 155_000_000, power_dbm: a_dbm }
+  b = Transmitter { name: "B", frequency_hz: 156_000_000, power_dbm: b_dbm }
+  Site {
+    max_order: 3,
+    antennas: [Antenna { ..dipole_at(0.0, 0.0, 30.0), transmitters: [a, b], receivers }],
+  }
 }
 
 pub type Vector = vectors.Vec3<F64>

@@ -89,21 +89,36 @@ test "an intercept may be left out, but not null or out of range" {
   expect refusal_with("200000", "200000, \"intercept_dbm\": {value}") == message
 }
 
-test "a limit is a number from -1,000 to 0, on a receiver or at the top" {
-  (before, place) =
-    each(("200000", "antennas[0].receivers[0].limit_dbm"), (`"max_order": 3`, "limit_dbm"))
-  (value, problem) = each(
-    ("-1000.01", "must be at least -1000"),
-    ("0.01", "must be at most 0. Is its minus sign missing?"),
-    ("1000.01", "must be at most 0. Is its minus sign missing?"),
-    (`"-119"`, "must be a number"),
-    (`"NaN"`, "must be a finite number"),
-    ("null", "is null"),
-  )
+// The text in the sample that a limit can follow, and that limit's place.
+const limit_places: List<(Text, Text)> = [
+  ("200000", "antennas[0].receivers[0].limit_dbm"),
+  (`"max_order": 3`, "limit_dbm"),
+]
 
+test "a limit has to be a number, on a receiver or at the top" {
+  (before, place) = each(limit_places)
+  (value, problem) =
+    each((`"-119"`, "must be a number"), (`"NaN"`, "must be a finite number"), ("null", "is null"))
   expect refusal_with(before, "{before}, \"limit_dbm\": {value}") == "{place}: {problem}"
-  for good in ["-1000", "-119.5", "-0.0", "0"] {
-    expect refusal_with(before, "{before}, \"limit_dbm\": {good}") == "accepted"
+}
+
+type Figure = F64 where -5000.0 <= it <= 5000.0
+
+test "a limit is accepted just from -1,000 to 0, and a higher one is asked for its sign" (
+  drawn: Figure,
+) {
+  (before, place) = each(limit_places)
+  fixed: List<Text> = ["-1000.01", "-1000", "-119.5", "-0.0", "0", "0.01", "1000.01"]
+  for value in fixed + ["{drawn}", "{-drawn}"] {
+    dbm = value.to_float() else panic("it's a number")
+    expect refusal_with(before, "{before}, \"limit_dbm\": {value}")
+      == if dbm > 0.0 {
+        "{place}: must be at most 0. Is its minus sign missing?"
+      } else if dbm < -1000.0 {
+        "{place}: must be at least -1000"
+      } else {
+        "accepted"
+      }
   }
 }
 
@@ -122,24 +137,6 @@ test "a frequency is accepted just from 100 kHz to 3 THz, and a smaller one is t
       "{place}: is in hertz, and must be at least 100000"
     } else if hertz > 3_000_000_000_000 {
       "{place}: must be at most 3000000000000"
-    } else {
-      "accepted"
-    }
-}
-
-type Figure = F64 where -5000.0 <= it <= 5000.0
-
-test "a limit is accepted just from -1,000 to 0, and a higher one is asked for its sign" (
-  drawn: Figure,
-) {
-  (before, place) =
-    each(("200000", "antennas[0].receivers[0].limit_dbm"), (`"max_order": 3`, "limit_dbm"))
-  dbm = each(drawn, -drawn)
-  expect refusal_with(before, "{before}, \"limit_dbm\": {dbm}")
-    == if dbm > 0.0 {
-      "{place}: must be at most 0. Is its minus sign missing?"
-    } else if dbm < -1000.0 {
-      "{place}: must be at least -1000"
     } else {
       "accepted"
     }

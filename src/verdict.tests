@@ -1,18 +1,4 @@
-import ./helpers { dipole_at }
-import ./site { Antenna, Transmitter }
-
-// A at 155 MHz and B at 156 MHz share an antenna with the receiver, and 2A - B is at 154 MHz. A
-// is 3 dB stronger than B.
-fn sharing(b_dbm: Dbm, receiver: Receiver) -> Site {
-  a = Transmitter { name: "A", frequency_hz: 155_000_000, power_dbm: b_dbm + 3.0 }
-  b = Transmitter { name: "B", frequency_hz: 156_000_000, power_dbm: b_dbm }
-  Site {
-    max_order: 3,
-    antennas: [
-      Antenna { ..dipole_at(0.0, 0.0, 30.0), transmitters: [a, b], receivers: [receiver] },
-    ],
-  }
-}
+import ./helpers { sharing }
 
 // With this intercept, 2A - B is always saturated, at B's power less the filter.
 const saturating = Receiver {
@@ -23,7 +9,8 @@ const saturating = Receiver {
 }
 
 fn cure_of(rejection_db: LossDb, limit_dbm: site.LimitDbm, b_dbm: Dbm = 44.0) -> Int? {
-  of(sharing(b_dbm, Receiver { ..saturating, rejection_db, limit_dbm }))[0].more_filter_db
+  receiver = Receiver { ..saturating, rejection_db, limit_dbm }
+  of(sharing(b_dbm + 3.0, b_dbm, [receiver]))[0].more_filter_db
 }
 
 test "a receiver that's exactly at its limit needs no more filter" {
@@ -49,6 +36,6 @@ test "any figure can be raised by all of its room" (rejection_db: LossDb) {
 
 test "a filter helps beside a carrier in the passband only if that's below the limit" {
   wide = Receiver { ..saturating, high_hz: 155_000_000 }
-  expect of(sharing(-6.0, Receiver { ..wide, limit_dbm: -2.99 }))[0].more_filter_db == 24
-  expect of(sharing(-6.0, Receiver { ..wide, limit_dbm: -3.0 }))[0].more_filter_db is none
+  expect of(sharing(-3.0, -6.0, [Receiver { ..wide, limit_dbm: -2.99 }]))[0].more_filter_db == 24
+  expect of(sharing(-3.0, -6.0, [Receiver { ..wide, limit_dbm: -3.0 }]))[0].more_filter_db is none
 }
