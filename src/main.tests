@@ -58,6 +58,11 @@ test "a missing file or a wrong command line exits with 2" with scenarios {
   with_tool(() => {
     expect run_command("x")
       == CommandResult { exit_code: 2, stderr: "mastmix: \"x\": no such file or folder\n" }
+    expect run_command("--verdict missing.json") == CommandResult {
+      exit_code: 2,
+      stderr: "mastmix: \"missing.json\": no such file or folder\n",
+    }
+
     expect run_command("").exit_code == 2
     expect run_command("--help").stdout.contains("usage")
   })
@@ -75,6 +80,29 @@ test "a mistake in the site exits with 1, and prints no report" with scenarios {
   var mast = json.decode<Site>(example)
   mast.antennas[1].transmitters[1].name = "pager"
   expect_refusal(json.encode(mast), `two transmitters are named "pager"`)
+}
+
+test "two names that differ only in the kind of space are refused" with scenarios {
+  source = """
+    \{"max_order": 3, "antennas": [
+      \{"name": "a", "height_m": 30, "pattern": "dipole", "null_depth_db": 30,
+        "transmitters": [\{"name": "Fire 1", "frequency_hz": 155000000, "power_dbm": 47}]},
+      \{"name": "b", "height_m": 20, "pattern": "dipole", "null_depth_db": 30,
+        "transmitters": [\{"name": "Fire\u{a0}1", "frequency_hz": 156000000, "power_dbm": 47}]}]}
+    """
+
+  expect_refusal(source, "two transmitters are named \"Fire\u{a0}1\"")
+}
+
+test "two antennas in one place are refused, whichever way they face" with scenarios {
+  source = """
+    \{"max_order": 3, "antennas": [
+      \{"name": "a", "height_m": 30, "pattern": "dipole", "null_depth_db": 30},
+      \{"name": "b", "height_m": 30, "pattern": "dipole", "null_depth_db": 30, "east_m": 0,
+        "azimuth_deg": 180}]}
+    """
+
+  expect_refusal(source, `antennas "a" and "b" are in the same place`)
 }
 
 // A site with this text typed into it. Each default is one that's accepted.

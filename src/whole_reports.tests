@@ -10,6 +10,38 @@ const repeater_report: Str = embed "../examples/repeater.txt"
 const measured: Str = embed "../examples/measured.json"
 const measured_report: Str = embed "../examples/measured.txt"
 
+test "a path on the null's edge is capped, and one just past it isn't" with scenarios {
+  source = """
+    \{"max_order": 1, "antennas": [
+      \{"name": "level", "height_m": 20, "pattern": "dipole", "null_depth_db": 30,
+        "roll_deg": 90,
+        "transmitters": [\{"name": "A", "frequency_hz": 155000000, "power_dbm": 47}]},
+      \{"name": "on-edge", "height_m": 30, "pattern": "dipole", "null_depth_db": 35,
+        "downtilt_deg": 10},
+      \{"name": "past-edge", "height_m": 10, "pattern": "dipole", "null_depth_db": 35,
+        "downtilt_deg": 10.01}]}
+    """
+
+  stdout = """
+    Directions, in the frame of the first antenna
+    From       To         Distance m  Azimuth  Elevation  Gain dBi  Note
+    level      on-edge         10.00   -90.00       0.00      2.15
+    level      past-edge       10.00    90.00       0.00      2.15
+    on-edge    level           10.00     0.00     -80.00    -15.09  in null
+    on-edge    past-edge       20.00     0.00     -80.00    -15.09  in null
+    past-edge  level           10.00   180.00      79.99    -15.08
+    past-edge  on-edge         20.00   180.00      79.99    -15.08
+
+    Coupling
+    Transmitter  From   To                MHz  Free space dB  Loss dB  Note
+    A            level  on-edge    155.000000          36.25    35.00  null cap, from 49.19
+    A            level  past-edge  155.000000          36.25    49.19
+
+    """
+
+  expect_report(source, stdout)
+}
+
 test "collinears 3 m apart are in each other's near field" with scenarios {
   stdout = """
     Directions, in the frame of the first antenna
@@ -175,4 +207,102 @@ test "a measurement changes just its own pair's rows, and an empty list changes 
     """
 
   expect_report(row_of_three(`{"between": ["b", "a"], "isolation_db": 9}`), stdout)
+}
+
+test "a stacked pair's measurement is capped by the shallower null" with scenarios {
+  source = """
+    \{"max_order": 3, "antennas": [
+      \{"name": "low", "height_m": 20, "pattern": "dipole", "null_depth_db": 45,
+        "transmitters": [
+          \{"name": "A", "frequency_hz": 155000000, "power_dbm": 47},
+          \{"name": "B", "frequency_hz": 156000000, "power_dbm": 44}]},
+      \{"name": "top", "height_m": 30, "pattern": "dipole", "null_depth_db": 30,
+        "receivers": [
+          \{"name": "fire", "low_hz": 153993750, "high_hz": 154006250, "rejection_db": 30}]}],
+      "measured": [\{"between": ["top", "low"], "isolation_db": 55}]}
+    """
+
+  stdout = """
+    Directions, in the frame of the first antenna
+    From  To   Distance m  Azimuth  Elevation  Gain dBi  Note
+    low   top       10.00        -      90.00    -42.85  in null
+    top   low       10.00        -     -90.00    -27.85  in null
+
+    Coupling
+    Transmitter  From  To          MHz  Free space dB  Loss dB  Note
+    A            low   top  155.000000          36.25    30.00  null cap, from 55.00; measured
+    B            low   top  156.000000          36.31    30.00  null cap, from 55.00; measured
+
+    Receiver fire on top, 153.993750 to 154.006250 MHz, up to order 3
+           MHz  Order  Level dBm  Product  Note
+    154.000000      3     -82.00  2*A - B
+
+    """
+
+  expect_report(source, stdout)
+}
+
+test "two transmitters on one frequency are two signals, and an odd name is quoted" with scenarios {
+  source = """
+    \{"max_order": 2, "antennas": [
+      \{"name": "only", "height_m": 30, "pattern": "dipole", "null_depth_db": 30,
+        "transmitters": [
+          \{"name": "Fire - Ops", "frequency_hz": 150000000, "power_dbm": 40},
+          \{"name": "VHF-1", "frequency_hz": 150000000, "power_dbm": 30}],
+        "receivers": [
+          \{"name": "R", "low_hz": 299993750, "high_hz": 300006250, "rejection_db": 60}]}]}
+    """
+
+  stdout = """
+    Directions, in the frame of the first antenna
+    None.
+
+    Coupling
+    None.
+
+    Receiver R on only, 299.993750 to 300.006250 MHz, up to order 2
+           MHz  Order  Level dBm  Product               Note
+    300.000000      2     -66.02  2*"Fire - Ops"
+    300.000000      2     -70.00  "Fire - Ops" + VHF-1
+    300.000000      2     -86.02  2*VHF-1
+
+    """
+
+  expect_report(source, stdout)
+}
+
+test "a receiver that's 1 Hz out of reach gets an empty list" with scenarios {
+  source = """
+    \{"max_order": 7, "antennas": [
+      \{"name": "only", "height_m": 30, "pattern": "dipole", "null_depth_db": 30,
+        "transmitters": [
+          \{"name": "A", "frequency_hz": 460000000, "power_dbm": 40},
+          \{"name": "B", "frequency_hz": 464875000, "power_dbm": 37}],
+        "receivers": [
+          \{"name": "between", "low_hz": 14625001, "high_hz": 445374999, "rejection_db": 40},
+          \{"name": "high", "low_hz": 14625001, "high_hz": 445375000, "rejection_db": 40},
+          \{"name": "low", "low_hz": 14625000, "high_hz": 445374999, "rejection_db": 40}]}]}
+    """
+
+  stdout = """
+    Directions, in the frame of the first antenna
+    None.
+
+    Coupling
+    None.
+
+    Receiver between on only, 14.625001 to 445.374999 MHz, up to order 7
+    None.
+
+    Receiver high on only, 14.625001 to 445.375000 MHz, up to order 7
+           MHz  Order  Level dBm  Product    Note
+    445.375000      7    -129.00  4*A - 3*B
+
+    Receiver low on only, 14.625000 to 445.374999 MHz, up to order 7
+          MHz  Order  Level dBm  Product    Note
+    14.625000      6    -109.00  3*B - 3*A
+
+    """
+
+  expect_report(source, stdout)
 }

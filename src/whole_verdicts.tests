@@ -164,6 +164,33 @@ test "more filter allows for saturation, and for the filter that's already there
   expect_failing(source, stdout)
 }
 
+test "more filter is added in decimal, so it can reach the limit exactly" with scenarios {
+  source = """
+    \{"max_order": 3, "limit_dbm": -16.01, "antennas": [
+      \{"name": "only", "height_m": 30, "pattern": "dipole", "null_depth_db": 30,
+        "transmitters": [
+          \{"name": "A", "frequency_hz": 155000000, "power_dbm": 3},
+          \{"name": "B", "frequency_hz": 156000000, "power_dbm": 0}],
+        "receivers": [
+          \{"name": "fire", "low_hz": 153993750, "high_hz": 154006250, "rejection_db": 10.01,
+            "intercept_dbm": -100}]}]}
+    """
+
+  stdout = """
+    Verdicts, up to order 3
+    Receiver  Products  Total dBm  Limit dBm  Margin dB  More filter dB  Verdict  Note
+    fire             1     -10.01     -16.01      -6.00               6  fail
+
+    Receiver fire, with one transmitter off
+    Transmitter  Products  Total dBm  Verdict
+    A                   0          -  pass
+    B                   0          -  pass
+
+    """
+
+  expect_failing(source, stdout)
+}
+
 test "the five transmitters that would help most are shown" with scenarios {
   source = """
     \{"max_order": 3, "limit_dbm": -110, "antennas": [
