@@ -1,6 +1,7 @@
 // The engineer's description of a mast, and how it's read from JSON.
 import json { Json }
-import unicode
+import ./json_errors
+import ./naming { Name, appearance, is_name }
 import ./pattern { Pattern }
 import ./products { Hertz, MaxOrder }
 
@@ -21,26 +22,6 @@ pub type RadioHertz = Int
 pub type LimitDbm = F64
   where it <= 0.0, "must be at most 0. Is its minus sign missing?",
     it >= -1000.0, "must be at least -1000"
-
-pub type Name = Text where is_name(it), "must be printable text, with no space at either end"
-
-fn is_name(text: Str) -> Bool {
-  shown = appearance(text)
-  not shown.is_empty() and shown == shown.trim() and not text.chars.any(c => c.is_unsafe_to_print())
-}
-
-// What a reader sees of a name. Pasted text may hold invisible characters, other kinds of space, or
-// accents that are typed apart from their letters, and none of that tells two names apart.
-fn appearance(name: Str) -> Text {
-  var shown = ""
-  for c in name.chars {
-    if not unicode.is_default_ignorable(c) {
-      shown.push_char(if c.is_space() { ' ' } else { c })
-    }
-  }
-
-  unicode.nfd(shown)
-}
 
 pub data Transmitter { name: Name, frequency_hz: RadioHertz, power_dbm: Dbm }
 
@@ -101,7 +82,7 @@ pub fn parse(source: [u8]) -> Site {
   claim if succeeds { is_valid(result.antennas) }
 
   written = json.decode_strict<Site>(source, accepts_non_finite: false) catch e {
-    fail InvalidSite { message: describe(e, source) }
+    fail InvalidSite { message: json_errors.describe(e, source) }
   }
 
   checked(written)
@@ -207,35 +188,6 @@ pub proof fn measurements_are_found(written: Site, mast: Site, a: Antenna, b: An
   } by {
     tidying_keeps_the_pair(entry, mast.antennas, a.name, b.name)
   }
-}
-
-fn describe(problem: json.Error, source: [u8]) -> Text {
-  if problem.cause == :invalid
-      and takes_whole_number(problem.path)
-      and problem.offset is some(at)
-      and has_point_or_exponent(source[at..]) {
-    return "{problem.path}: must be a whole number in digits alone, with no point or exponent"
-  }
-
-  if problem.path.is_empty() { "{problem.reason}" } else { "{problem.path}: {problem.reason}" }
-}
-
-// A path is like antennas[0].receivers[1].low_hz, with any escapes that the file's names have.
-fn takes_whole_number(path: Str) -> Bool {
-  unescaped = json.unquote("\"{path}\"") else return false
-  match unescaped.split('.').map(step => step.cut('[').0) {
-    ["max_order"] => true
-    ["antennas", "transmitters", "frequency_hz"] => true
-    ["antennas", "receivers", "low_hz" | "high_hz"] => true
-    else => false
-  }
-}
-
-const sign_and_digits = ascii_set("-0123456789")
-
-// Whether `source` starts with a JSON number that has either.
-fn has_point_or_exponent(source: [u8]) -> Bool {
-  source.get(source.skip(0, sign_and_digits)) is some('.' | 'e' | 'E')
 }
 
 // A transmitter that was pasted in twice would otherwise repeat every one of its products.

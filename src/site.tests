@@ -1,6 +1,4 @@
-import random
-
-const sample = """
+pub const sample = """
   \{"max_order": 3, "antennas": [
     \{"name": "top", "height_m": 30, "pattern": "dipole", "null_depth_db": 35,
       "receivers": [\{"name": "R", "low_hz": 100, "high_hz": 200000}]},
@@ -9,16 +7,16 @@ const sample = """
   ]}
   """
 
-const use_digits = "must be a whole number in digits alone, with no point or exponent"
+pub const use_digits = "must be a whole number in digits alone, with no point or exponent"
 
-fn refusal(source: Str) -> Text {
+pub fn refusal(source: Str) -> Text {
   _ = parse(source) catch e { return e.message }
   "accepted"
 }
 
-fn refusal_with(before: Str, after: Str) -> Text { refusal(sample.replace(before, after)) }
+pub fn refusal_with(before: Str, after: Str) -> Text { refusal(sample.replace(before, after)) }
 
-fn refusal_with_duplexer(value: Str) -> Text {
+pub fn refusal_with_duplexer(value: Str) -> Text {
   refusal_with("200000", "200000, \"duplexer_db\": {value}")
 }
 
@@ -174,135 +172,6 @@ test "a damaged file is read or refused, without a panic" (position: u16, new_by
 test "a field can't be given twice, since its order would then matter" {
   expect refusal_with(`"max_order": 3`, `"max_order": 3, "max_order": 5`)
     == "max_order: appears twice"
-}
-
-// Why a site is refused if two of its things of one kind have these names.
-fn refusal_of_names(kind: Str, first: Str, second: Str) -> Text {
-  source = match kind {
-    "antennas" => sample.replace(`"top"`, "FIRST").replace(`"low"`, "SECOND")
-    "transmitters" =>
-      sample.replace(`"T"`, `FIRST, "frequency_hz": 150000, "power_dbm": 40}, {"name": SECOND`)
-    else => sample.replace(`"R"`, `FIRST, "low_hz": 100, "high_hz": 200000}, {"name": SECOND`)
-  }
-
-  refusal(source.replace("FIRST", json.quote(first)).replace("SECOND", json.quote(second)))
-}
-
-test "a name can't be used twice by typing it another way" {
-  (first, second) =
-    each(("police", "police\u{200b}"), ("Z\u{fc}rich", "Zu\u{308}rich"), ("Fire 1", "Fire\u{a0}1"))
-
-  expect refusal_of_names("transmitters", first, second)
-    == "two transmitters are named \"{max(first, second)}\""
-}
-
-test "an invisible character can't stand for a name, or hide a space at its end" {
-  expect refusal_with(`"T"`, each(`"\u200b"`, `"T \u200b"`, `"\ufeff T"`))
-    == "antennas[1].transmitters[0].name: must be printable text, with no space at either end"
-}
-
-// Each row is one thing that a reader sees, and the ways to type it. No two rows look alike.
-const glyphs: List<List<Text>> = [
-  ["u"],
-  ["U"],
-  ["\u{fc}", "u\u{308}", "u\u{34f}\u{308}"],
-  ["\u{1ec7}", "e\u{323}\u{302}", "e\u{302}\u{323}"],
-  ["\u{d55c}", "\u{1112}\u{1161}\u{11ab}"],
-  ["2"],
-  ["\u{b2}"],
-  [" ", "\u{a0}", "\u{2009}", "\u{202f}", "\u{3000}"],
-]
-
-const unseen: List<Text> = [
-  "",
-  "\u{ad}",
-  "\u{200b}",
-  "\u{200c}",
-  "\u{2060}",
-  "\u{3164}",
-  "\u{feff}",
-]
-
-type Glyph = Int where 0 <= it < 8
-type Look = List<Glyph> where it.size <= 4
-
-// One of the ways to type a name with this look. It's in brackets, so no space is at an end.
-fn typed(look: Look, edit rng: random.Rng) -> Text {
-  var name = "["
-  for glyph in look {
-    name.add(glyphs[glyph][rng.below(glyphs[glyph].size)])
-    name.add(unseen[rng.below(unseen.size)])
-  }
-
-  "{name}]{unseen[rng.below(unseen.size)]}"
-}
-
-test "two names are refused just when they look the same" (look: Look, other: Look, seed: u32) {
-  kind = each("antennas", "transmitters", "receivers")
-  var rng = random.new(seed)
-  first = typed(look, edit rng)
-  again = typed(look, edit rng)
-  expect refusal_of_names(kind, first, again) == "two {kind} are named \"{max(first, again)}\""
-  if other != look {
-    expect refusal_of_names(kind, first, typed(other, edit rng)) == "accepted"
-  }
-}
-
-// A JSON number in any form. It may be too long for an Int, or too large for a float.
-data Numeral { is_negative: Bool, whole: u64, fraction: u16?, exponent: Exponent? }
-data Exponent { is_capital: Bool, has_plus: Bool, power: i16 }
-
-fn Numeral.written(self) -> Text {
-  var text = if @is_negative { "-{@whole}" } else { "{@whole}" }
-  if @fraction is some(digits) { text.add(".{digits}") }
-  if @exponent is some(exponent) {
-    text.add(if exponent.is_capital { "E" } else { "e" })
-    if exponent.has_plus and exponent.power >= 0 { text.add("+") }
-    text.add("{exponent.power}")
-  }
-
-  text
-}
-
-test "a whole number's field asks for digits just when it has a point or an exponent" (
-  numeral: Numeral,
-  is_spaced: Bool,
-) {
-  (parent, field, value) = each(
-    ("", "max_order", 3),
-    ("antennas[1].transmitters[0].", "frequency_hz", 150_000),
-    ("antennas[0].receivers[0].", "low_hz", 100),
-    ("antennas[0].receivers[0].", "high_hz", 200_000),
-  )
-
-  gap = if is_spaced { " \n\t" } else { "" }
-  message = refusal_with("{field}\": {value}", "{field}\":{gap}{numeral.written()}{gap}")
-  if numeral.fraction is none and numeral.exponent is none {
-    expect not message.contains("digits") and not message.contains("JSON")
-  } else {
-    expect message == "{parent}{field}: {use_digits}"
-  }
-}
-
-test "no other field asks for digits" (numeral: Numeral) {
-  before = each("30", "0.5", "35", "40", `"T"`, `"panel"`)
-  expect not refusal_with(before, numeral.written()).contains("digits")
-  expect not refusal_with_duplexer(numeral.written()).contains("digits")
-}
-
-test "a mistake that digits wouldn't mend keeps its own message" {
-  expect refusal_with("150000", each(`"1.5e2"`, "true", "[1.5]"))
-    == "antennas[1].transmitters[0].frequency_hz: must be a whole number"
-  expect refusal_with(`"max_order": 3`, `"max_order": 3, "max_order": 3.0`)
-    == "max_order: appears twice"
-  expect refusal_with("200000", "200000, \"{each("frequency_hz", "max_order", "low_hz2")}\": 1.5")
-    .contains("isn't allowed here")
-  expect refusal_with("150000", each("150.", ".5", "15e")).starts_with("must be JSON")
-}
-
-test "digits are asked for after a byte-order mark, or a name with an escape" {
-  expect refusal("\u{feff}{sample.replace(": 3,", ": 3.0,")}") == "max_order: {use_digits}"
-  expect refusal_with(`"max_order": 3`, `"max\u005forder": 3.0`).ends_with(use_digits)
 }
 
 // The sample, with a third antenna and this list of measurements.
