@@ -1,5 +1,4 @@
-// The lemmas behind `file_order_is_lost` and `measurements_are_found`. Names are unique, and so are
-// measured pairs, so each list has just one sorted order.
+// The lemmas behind `file_order_is_lost`. Names are unique, so each list has just one sorted order.
 part of site
 
 spec fn has_unique_names(antenna: Antenna) -> Bool {
@@ -58,43 +57,4 @@ proof fn antennas_have_one_order(a: [Antenna], b: [Antenna]) {
   require a.sorted((x, y) => x.name < y.name), b.sorted((x, y) => x.name < y.name)
 
   claim identical(a, b)
-}
-
-proof fn same_measurements_agree(
-  a: [Measurement],
-  relisted: [Measurement],
-  b: [Measurement],
-  antennas: [Antenna],
-) {
-  require is_permutation(a, relisted), is_same_but_for_turns(relisted, b)
-  require are_good_pairs(a, antennas)
-
-  claim are_good_pairs(b, antennas)
-  claim is_permutation(
-    a.map(entry => tidied(entry, antennas)),
-    b.map(entry => tidied(entry, antennas)),
-  )
-
-  permutation_all_pairs(relisted, a, (x, y) => not joins(x, y.between[0], y.between[1]))
-  prove are_good_pairs(relisted, antennas)
-  prove identical(
-    relisted.map(entry => tidied(entry, antennas)),
-    b.map(entry => tidied(entry, antennas)),
-  )
-}
-
-proof fn tidy_copy_is_unique(a: [Measurement], b: [Measurement]) {
-  require is_permutation(a, b), is_searchable(a), is_searchable(b)
-
-  claim identical(a, b)
-
-  permutation_sorted(a, b, (x, y) => x.pair() < y.pair())
-}
-
-proof fn tidying_keeps_the_pair(entry: Measurement, antennas: [Antenna], a: Name, b: Name) {
-  require are_unique(antennas.map(antenna => antenna.name)), names_two(entry, antennas)
-  require any each in antennas { each.name == a }
-  require any each in antennas { each.name == b }
-
-  claim joins(entry, a, b) == is_for(tidied(entry, antennas), a, b)
 }
