@@ -8,19 +8,22 @@ pub data Measurement { between: TwoNames, isolation_db: LossDb }
 
 fn Measurement.pair(self) -> (Str, Str) { (@between[0], @between[1]) }
 
-// Returns them in order of their pairs. Each pair is in order too, and is spelled as its antennas'
-// own names are.
-fn checked_measurements(written: [Measurement], antennas: [Antenna]) -> List<Measurement> {
+// Normalizing spells each pair as its antennas' own names are, puts those two in order, and then
+// sorts the list by pair.
+fn check_and_normalize_measurements(
+  written: [Measurement],
+  antennas: [Antenna],
+) -> List<Measurement> {
   proved require are_unique(antennas.map(antenna => antenna.name))
 
   claim succeeds == are_good_pairs(written, antennas)
-  claim if succeeds { is_tidy_copy(result, written, antennas) }
+  claim if succeeds { is_normalized_copy(result, written, antennas) }
 
   spellings = Map.of(antennas, antenna => (appearance(antenna.name), antenna.name))
   var measured = List<Measurement>(), seen = Set<TwoNames>()
   for at, entry in written {
     invariant are_good_pairs(written[..at], antennas)
-    invariant identical(measured, written[..at].map(earlier => tidied(earlier, antennas)))
+    invariant identical(measured, written[..at].map(earlier => normalized(earlier, antennas)))
     invariant every pair in seen { measured.any(earlier => earlier.between == pair) }
     invariant every earlier in measured { seen.has(earlier.between) }
 
@@ -67,7 +70,7 @@ pub fn Site.measured_db(self, a: Str, b: Str) -> LossDb? {
 
 // Two antennas of an accepted site get the figure that its file has for them, and else none.
 pub proof fn measurements_are_found(written: Site, mast: Site, a: Antenna, b: Antenna) {
-  require checked(written) returns site and identical(site, mast)
+  require check_and_normalize(written) returns site and identical(site, mast)
   require any each in mast.antennas { each.name == a.name }
   require any each in mast.antennas { each.name == b.name }
 
@@ -80,9 +83,9 @@ pub proof fn measurements_are_found(written: Site, mast: Site, a: Antenna, b: An
   }
 
   prove every entry in written.measured {
-    joins(entry, a.name, b.name) == is_for(tidied(entry, mast.antennas), a.name, b.name)
+    joins(entry, a.name, b.name) == is_for(normalized(entry, mast.antennas), a.name, b.name)
   } by {
-    tidying_keeps_the_pair(entry, mast.antennas, a.name, b.name)
+    normalizing_keeps_the_pair(entry, mast.antennas, a.name, b.name)
   }
 }
 
@@ -128,8 +131,12 @@ spec fn is_same_but_for_turns(a: [Measurement], b: [Measurement]) -> Bool {
 }
 
 // Whether `measured` has each written entry once, ready for `measured_db` to search.
-spec fn is_tidy_copy(measured: [Measurement], written: [Measurement], antennas: [Antenna]) -> Bool {
-  is_permutation(measured, written.map(entry => tidied(entry, antennas)))
+spec fn is_normalized_copy(
+  measured: [Measurement],
+  written: [Measurement],
+  antennas: [Antenna],
+) -> Bool {
+  is_permutation(measured, written.map(entry => normalized(entry, antennas)))
     and is_searchable(measured)
 }
 
@@ -139,7 +146,7 @@ spec fn is_searchable(measured: [Measurement]) -> Bool {
   }
 }
 
-spec fn tidied(entry: Measurement, antennas: [Antenna]) -> Measurement {
+spec fn normalized(entry: Measurement, antennas: [Antenna]) -> Measurement {
   (a, b) = (respelled(entry.between[0], antennas), respelled(entry.between[1], antennas))
   Measurement { ..entry, between: if a < b { [a, b] } else { [b, a] } }
 }

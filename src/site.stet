@@ -69,7 +69,11 @@ pub data InvalidSite { message: Text }
 // Reads and checks a site.
 pub fn parse(source: [u8]) -> Site {
   claim if json.decode_strict<Site>(source, accepts_non_finite: false) returns decoded {
-    if checked(decoded) returns site { succeeds and identical(result, site) } else { fails }
+    if check_and_normalize(decoded) returns site {
+      succeeds and identical(result, site)
+    } else {
+      fails
+    }
   } else {
     fails
   }
@@ -80,12 +84,12 @@ pub fn parse(source: [u8]) -> Site {
     fail InvalidSite { message: json_errors.describe(e, source) }
   }
 
-  checked(written)
+  check_and_normalize(written)
 }
 
-// Each of the site's lists comes back in order of name, so that nothing after this can depend on
-// the order of the file.
-fn checked(written: Site) -> Site {
+// Normalizing sorts each of the site's lists by name, and respells the names in its measurements.
+// So nothing after this can depend on the order of the file, or on how such a name was typed.
+fn check_and_normalize(written: Site) -> Site {
   claim succeeds
     == (is_valid(in_order(written.antennas))
       and are_good_pairs(written.measured, in_order(written.antennas)))
@@ -94,7 +98,7 @@ fn checked(written: Site) -> Site {
       ..written,
       antennas: in_order(written.antennas),
       measured: result.measured,
-    }) and is_tidy_copy(result.measured, written.measured, result.antennas)
+    }) and is_normalized_copy(result.measured, written.measured, result.antennas)
   }
 
   antennas = in_order(written.antennas)
@@ -105,7 +109,11 @@ fn checked(written: Site) -> Site {
   )
   check_names("receivers", antennas.flat_map(antenna => antenna.receivers.map(each => each.name)))
   check_places(antennas)
-  Site { ..written, antennas, measured: checked_measurements(written.measured, antennas) }
+  Site {
+    ..written,
+    antennas,
+    measured: check_and_normalize_measurements(written.measured, antennas),
+  }
 }
 
 fn in_order(antennas: [Antenna]) -> List<Antenna> {
@@ -167,13 +175,13 @@ pub proof fn file_order_is_lost(a: Site, moved: [Antenna], relisted: [Measuremen
   require every at, antenna in moved { is_same_antenna(antenna, b.antennas[at]) }
   require is_permutation(a.measured, relisted), is_same_but_for_turns(relisted, b.measured)
 
-  claim if checked(a) returns site { identical(checked(b), site) }
+  claim if check_and_normalize(a) returns site { identical(check_and_normalize(b), site) }
 
   antennas = in_order(a.antennas)
   if is_valid(antennas) and are_good_pairs(a.measured, antennas) {
     same_antennas_agree(a.antennas, moved, b.antennas)
     same_measurements_agree(a.measured, relisted, b.measured, antennas)
-    tidy_copy_is_unique(checked(a).measured, checked(b).measured)
+    normalized_copy_is_unique(check_and_normalize(a).measured, check_and_normalize(b).measured)
   }
 }
 

@@ -13,19 +13,19 @@ proof fn same_measurements_agree(
 
   claim are_good_pairs(b, antennas)
   claim is_permutation(
-    a.map(entry => tidied(entry, antennas)),
-    b.map(entry => tidied(entry, antennas)),
+    a.map(entry => normalized(entry, antennas)),
+    b.map(entry => normalized(entry, antennas)),
   )
 
   permutation_all_pairs(relisted, a, (x, y) => not joins(x, y.between[0], y.between[1]))
   prove are_good_pairs(relisted, antennas)
   prove identical(
-    relisted.map(entry => tidied(entry, antennas)),
-    b.map(entry => tidied(entry, antennas)),
+    relisted.map(entry => normalized(entry, antennas)),
+    b.map(entry => normalized(entry, antennas)),
   )
 }
 
-proof fn tidy_copy_is_unique(a: [Measurement], b: [Measurement]) {
+proof fn normalized_copy_is_unique(a: [Measurement], b: [Measurement]) {
   require is_permutation(a, b), is_searchable(a), is_searchable(b)
 
   claim identical(a, b)
@@ -33,10 +33,10 @@ proof fn tidy_copy_is_unique(a: [Measurement], b: [Measurement]) {
   permutation_sorted(a, b, (x, y) => x.pair() < y.pair())
 }
 
-proof fn tidying_keeps_the_pair(entry: Measurement, antennas: [Antenna], a: Name, b: Name) {
+proof fn normalizing_keeps_the_pair(entry: Measurement, antennas: [Antenna], a: Name, b: Name) {
   require are_unique(antennas.map(antenna => antenna.name)), names_two(entry, antennas)
   require any each in antennas { each.name == a }
   require any each in antennas { each.name == b }
 
-  claim joins(entry, a, b) == is_for(tidied(entry, antennas), a, b)
+  claim joins(entry, a, b) == is_for(normalized(entry, antennas), a, b)
 }
