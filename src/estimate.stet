@@ -87,9 +87,10 @@ fn receive(mast: Site, carriers: [Carrier], listener: Listener) -> Reception {
 
   frequencies: List<Hertz> = carriers.map(carrier => carrier.transmitter.frequency_hz)
   incidents = carriers.map(carrier => incident_of(mast, carrier, listener))
-  carriers_dbm = inputs_dbm(incidents, carriers, listener)
+  carriers_dbm = carriers_dbm_of(incidents, carriers, listener)
   prove every at, carrier in carriers {
-    arrives_at(carriers_dbm[at], mast, carrier, listener)
+    is_incident(incidents[at], mast, carrier, listener)
+      and arrives_at(carriers_dbm[at], incidents[at], carrier, listener)
       and carriers_dbm[at] <= carrier.transmitter.power_dbm
       and is_within_null_depths(carriers_dbm[at], mast.antennas, carrier, listener)
   } by {
@@ -112,20 +113,20 @@ fn incident_of(mast: Site, carrier: Carrier, listener: Listener) -> Incident {
   Incident { dbm: power_dbm - path.loss_db, is_near_field: path.is_near_field }
 }
 
-// Each carrier's level at the receiver's mixer.
-fn inputs_dbm(
+fn carriers_dbm_of(
   incidents: [Incident],
   carriers: [Carrier],
   listener: Listener,
 ) -> List<mixer.CarrierDbm> {
-  List.filled_by(carriers.size, at => input_dbm(incidents[at].dbm, carriers[at], listener))
+  List.filled_by(carriers.size, at => carrier_dbm_of(incidents[at], carriers[at], listener))
 }
 
-fn input_dbm(incident: F64, carrier: Carrier, listener: Listener) -> mixer.CarrierDbm {
+// The carrier's level at the receiver's mixer, after the duplexer and the filter.
+fn carrier_dbm_of(incident: Incident, carrier: Carrier, listener: Listener) -> mixer.CarrierDbm {
   receiver = listener.receiver
-  if receiver.low_hz <= carrier.transmitter.frequency_hz <= receiver.high_hz { return incident }
+  if receiver.low_hz <= carrier.transmitter.frequency_hz <= receiver.high_hz { return incident.dbm }
 
-  filtered = incident - receiver.rejection_db
+  filtered = incident.dbm - receiver.rejection_db
   if carrier.antenna == listener.antenna { filtered - receiver.duplexer_db } else { filtered }
 }
 
@@ -179,7 +180,7 @@ pub fn levels_behind(
 
   receiver = Receiver { ..reception.listener.receiver, rejection_db }
   listener = Listener { ..reception.listener, receiver }
-  carriers_dbm = inputs_dbm(reception.incidents, carriers, listener)
+  carriers_dbm = carriers_dbm_of(reception.incidents, carriers, listener)
   intercept_dbm = receiver.intercept_or_default()
   levels = List.filled_by(reception.predictions.size, at => {
     product = reception.predictions[at].product
@@ -297,12 +298,11 @@ pub spec fn is_right(reception: Reception, mast: Site, carriers: [Carrier]) -> B
   has_right_products(predictions, frequencies, mast.max_order, listener.receiver)
     and is_strongest_first(predictions)
     and incidents.size == carriers.size
-    and every at, carrier in carriers { is_incident(incidents[at].dbm, mast, carrier, listener) }
-    and every at, carrier in carriers {
-      incidents[at].is_near_field == has_near_field_path(mast, carrier, listener)
-    }
+    and every at, carrier in carriers { is_incident(incidents[at], mast, carrier, listener) }
     and carriers_dbm.size == carriers.size
-    and every at, carrier in carriers { arrives_at(carriers_dbm[at], mast, carrier, listener) }
+    and every at, carrier in carriers {
+      arrives_at(carriers_dbm[at], incidents[at], carrier, listener)
+    }
     and every listed in predictions {
       listed.level.dbm.is_finite()
         and mixer.is_level_of(
@@ -351,37 +351,30 @@ spec fn may_precede(a: Prediction, b: Prediction) -> Bool {
   a.product.frequency_hz <= b.product.frequency_hz
 }
 
-// Whether `dbm` is the carrier's power, less the capped loss of any path.
-spec fn is_incident(dbm: F64, mast: Site, carrier: Carrier, listener: Listener) -> Bool {
+// Whether this is the carrier's power less its path's capped loss, marked as that path is. One from
+// the receiver's own antenna has no path.
+spec fn is_incident(incident: Incident, mast: Site, carrier: Carrier, listener: Listener) -> Bool {
   from = mast.antennas.get(carrier.antenna) else return false
   to = mast.antennas.get(listener.antenna) else return false
   sent = carrier.transmitter
-  if carrier.antenna == listener.antenna { return dbm == sent.power_dbm }
-  dbm == sent.power_dbm - coupling.on(mast, from, to, sent.frequency_hz).loss_db
-}
-
-// Whether the carrier has a path to the receiver's antenna, and that's marked as near field.
-spec fn has_near_field_path(mast: Site, carrier: Carrier, listener: Listener) -> Bool {
-  from = mast.antennas.get(carrier.antenna) else return false
-  to = mast.antennas.get(listener.antenna) else return false
-  carrier.antenna != listener.antenna
-    and coupling.on(mast, from, to, carrier.transmitter.frequency_hz).is_near_field
-}
-
-// Whether `dbm` is the carrier's power, less what the filter takes off, and less the duplexer's
-// figure on the receiver's own antenna or the path's capped loss from any other.
-pub spec fn arrives_at(dbm: F64, mast: Site, carrier: Carrier, listener: Listener) -> Bool {
-  from = mast.antennas.get(carrier.antenna) else return false
-  to = mast.antennas.get(listener.antenna) else return false
-  (sent, receiver) = (carrier.transmitter, listener.receiver)
-  is_outside = sent.frequency_hz < receiver.low_hz or sent.frequency_hz > receiver.high_hz
-  filter_db = if is_outside { receiver.rejection_db } else { 0.0 }
   if carrier.antenna == listener.antenna {
-    if not is_outside { return dbm == sent.power_dbm }
-    return dbm == sent.power_dbm - filter_db - receiver.duplexer_db
+    return identical(incident.dbm, sent.power_dbm) and not incident.is_near_field
   }
 
-  dbm == sent.power_dbm - coupling.on(mast, from, to, sent.frequency_hz).loss_db - filter_db
+  path = coupling.on(mast, from, to, sent.frequency_hz)
+  identical(incident.dbm, sent.power_dbm - path.loss_db)
+    and incident.is_near_field == path.is_near_field
+}
+
+// Whether `dbm` is what's left of the incident carrier at the mixer. Outside the passband it loses
+// the filter's figure, and the duplexer's too if it's from the receiver's own antenna.
+spec fn arrives_at(dbm: F64, incident: Incident, carrier: Carrier, listener: Listener) -> Bool {
+  (hertz, receiver) = (carrier.transmitter.frequency_hz, listener.receiver)
+  is_outside = hertz < receiver.low_hz or hertz > receiver.high_hz
+  is_own = carrier.antenna == listener.antenna
+  filter_db = if is_outside { receiver.rejection_db } else { 0.0 }
+  duplexer_db = if is_outside and is_own { receiver.duplexer_db } else { 0.0 }
+  dbm == incident.dbm - filter_db - duplexer_db
 }
 
 pub spec fn gains_no_power(reception: Reception, carriers: [Carrier]) -> Bool {

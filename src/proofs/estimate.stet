@@ -10,9 +10,10 @@ proof fn carrier_arrives(
 ) {
   require carrier.antenna < mast.antennas.size, listener.antenna < mast.antennas.size
   require identical(incident, incident_of(mast, carrier, listener))
-  require identical(dbm, input_dbm(incident.dbm, carrier, listener))
+  require identical(dbm, carrier_dbm_of(incident, carrier, listener))
 
-  claim arrives_at(dbm, mast, carrier, listener)
+  claim is_incident(incident, mast, carrier, listener)
+  claim arrives_at(dbm, incident, carrier, listener)
   claim dbm <= carrier.transmitter.power_dbm
   claim is_within_null_depths(dbm, mast.antennas, carrier, listener)
 
@@ -83,21 +84,21 @@ proof fn levels_come_true(
   rerun: Rerun,
   was: Reception,
   carriers: [Carrier],
-  inputs: [mixer.CarrierDbm],
+  carriers_dbm: [mixer.CarrierDbm],
   levels: [mixer.Level],
 ) {
   require is_rerun(rerun, was, carriers, rerun.now.listener.receiver.rejection_db)
-  require inputs.size == carriers.size, levels.size == was.predictions.size
+  require carriers_dbm.size == carriers.size, levels.size == was.predictions.size
   require every at, carrier in carriers {
-    input_dbm(was.incidents[at].dbm, carrier, rerun.now.listener) returns _
-      and input_dbm(was.incidents[at].dbm, carrier, rerun.now.listener) == inputs[at]
+    carrier_dbm_of(was.incidents[at], carrier, rerun.now.listener) returns _
+      and carrier_dbm_of(was.incidents[at], carrier, rerun.now.listener) == carriers_dbm[at]
   }
 
   require every at, listed in was.predictions {
     mixer.is_level_of(
       levels[at],
       listed.product,
-      inputs,
+      carriers_dbm,
       was.listener.receiver.intercept_or_default(),
     )
   }
@@ -111,14 +112,15 @@ proof fn levels_come_true(
     was.predictions, now.predictions, frequencies, before.max_order, receiver,
     now.listener.receiver,
   )
-  prove every at, carrier in carriers { inputs[at] == now.carriers_dbm[at] } by {
-    input_comes_true(
+  prove every at, carrier in carriers { carriers_dbm[at] == now.carriers_dbm[at] } by {
+    carrier_comes_true(
       before,
       was.listener,
       after,
       now.listener,
       carrier,
-      was.incidents[at].dbm,
+      was.incidents[at],
+      now.incidents[at],
       now.carriers_dbm[at],
     )
   }
@@ -132,7 +134,7 @@ proof fn levels_come_true(
       level_comes_true(
         listed.product,
         receiver.intercept_or_default(),
-        inputs,
+        carriers_dbm,
         levels[at],
         now.carriers_dbm,
         again.level,
@@ -160,20 +162,21 @@ proof fn level_comes_true(
   mixer.follows_its_carriers(product, intercept_dbm, those, heard, these, foretold)
 }
 
-proof fn input_comes_true(
+proof fn carrier_comes_true(
   before: Site,
   was: Listener,
   after: Site,
   now: Listener,
   carrier: Carrier,
-  incident: F64,
+  incident: Incident,
+  again: Incident,
   dbm: F64,
 ) {
   require is_same_but_for_receivers(before, after), was.antenna == now.antenna
-  require is_incident(incident, before, carrier, was)
-  require arrives_at(dbm, after, carrier, now)
+  require is_incident(incident, before, carrier, was), is_incident(again, after, carrier, now)
+  require arrives_at(dbm, again, carrier, now)
 
-  claim if input_dbm(incident, carrier, now) returns input { input == dbm }
+  claim if carrier_dbm_of(incident, carrier, now) returns foretold { foretold == dbm }
 
   if carrier.antenna != now.antenna {
     hertz = carrier.transmitter.frequency_hz
@@ -182,21 +185,6 @@ proof fn input_comes_true(
       coupling.on(after, after.antennas[carrier.antenna], after.antennas[now.antenna], hertz),
     )
   }
-
-  (sent, receiver) = (carrier.transmitter, now.receiver)
-  if carrier.antenna == now.antenna {
-    equals_stay_equal(incident, sent.power_dbm, receiver.rejection_db, receiver.duplexer_db)
-  } else {
-    (from, to) = (after.antennas[carrier.antenna], after.antennas[now.antenna])
-    path_db = coupling.on(after, from, to, sent.frequency_hz).loss_db
-    equals_stay_equal(incident, sent.power_dbm - path_db, receiver.rejection_db, 0.0)
-  }
-}
-
-proof fn equals_stay_equal(a: F64, b: F64, filter: LossDb, duplexer: LossDb) {
-  require a == b
-
-  claim a == b - 0.0 and a - filter == b - filter and a - filter - duplexer == b - filter - duplexer
 }
 
 proof fn same_products(
