@@ -321,21 +321,20 @@ pub spec fn has_right_products(
   max_order: Int,
   receiver: Receiver,
 ) -> Bool {
+  found = products_of(predictions)
   (count, low, high) = (frequencies.size, receiver.low_hz, receiver.high_hz)
-  every listed in predictions {
-    is_exact(listed.product, frequencies)
-      and listed.product.order <= max_order
-      and low <= listed.product.frequency_hz <= high
-      and products.is_canonical(listed.product.terms, count)
+  every product in found {
+    is_exact(product, frequencies)
+      and is_wanted(product.terms, frequencies, count, max_order, low, high)
   }
-    and every i in 0..predictions.size {
-      every j in 0..i { predictions[i].product.terms != predictions[j].product.terms }
-    }
+    and products.has_no_repeats(found)
     and every terms: List<products.Term> {
-      if is_wanted(terms, frequencies, count, max_order, low, high) {
-        any listed in predictions { listed.product.terms == terms }
-      }
+      if is_wanted(terms, frequencies, count, max_order, low, high) { products.lists(found, terms) }
     }
+}
+
+pub spec fn products_of(predictions: [Prediction]) -> [Product] {
+  predictions.map(listed => listed.product)
 }
 
 // Products of the same level go by order, and then by frequency.
@@ -449,10 +448,6 @@ pub spec fn has_levels(now: Reception, was: Reception, levels_dbm: [F64]) -> Boo
         if again.product == listed.product { again.level.dbm == levels_dbm[at] }
       }
     }
-}
-
-pub spec fn products_of(predictions: [Prediction]) -> [Product] {
-  predictions.map(listed => listed.product)
 }
 
 spec fn lists_all_of(reception: Reception, other: Reception) -> Bool {
