@@ -1,15 +1,15 @@
 // Judges what each receiver hears against its limit, and works out what would cure one that fails.
-import ./estimate { Carrier, Reception, Rerun, is_rerun, is_right }
+import ./estimate { Carrier, Listener, Reception, Rerun, is_rerun, is_right }
 import ./mixer
 import ./products
-import ./site { Dbm, InvalidSite, LossDb, Receiver, Site }
+import ./site { InvalidSite, LimitDbm, LossDb, Receiver, Site }
 import ./total { Total, is_total_of, levels_of, levels_without }
 
 part proofs/verdict
 
 pub data Verdict {
   receiver: Receiver,
-  limit_dbm: Dbm,
+  limit_dbm: LimitDbm,
   total: Total,
   rests_on_near_field: Bool,
   rests_on_default_intercept: Bool,
@@ -24,9 +24,7 @@ pub fn Verdict.passes(self) -> Bool { @total.is_within(@limit_dbm) }
 
 // Returns a verdict for each receiver, in order of name.
 pub fn of(mast: Site) -> List<Verdict> {
-  claim succeeds
-    == (mast.limit_dbm is not none
-      or estimate.listeners_on(mast.antennas).all(each => each.receiver.limit_dbm is not none))
+  claim succeeds == all_have_limits(estimate.listeners_on(mast.antennas), mast)
   claim if succeeds and estimate.of(mast) returns found {
     result.size == found.receptions.size and every at, reception in found.receptions {
       is_verdict_on(result[at], reception, mast, found.carriers)
@@ -51,17 +49,16 @@ pub fn of(mast: Site) -> List<Verdict> {
   found = estimate.of(mast)
 
   // So `judge` can't fail.
-  proof limits_are_kept(estimate.listeners_on(mast.antennas), found.receptions)
+  proof limits_are_kept(estimate.listeners_on(mast.antennas), found.receptions, mast)
 
   judge_all(mast, found.carriers, found.receptions)
 }
 
+// This is apart from `of` only to keep that function's proof quick.
 fn judge_all(mast: Site, carriers: [Carrier], receptions: [Reception]) -> List<Verdict> {
   proved require every reception in receptions { is_right(reception, mast, carriers) }
 
-  claim succeeds
-    == (mast.limit_dbm is not none
-      or receptions.all(each => each.listener.receiver.limit_dbm is not none))
+  claim succeeds == all_have_limits(receptions.map(each => each.listener), mast)
   claim if succeeds {
     result.size == receptions.size
       and every at, reception in receptions { is_verdict_on(result[at], reception, mast, carriers) }
@@ -71,15 +68,13 @@ fn judge_all(mast: Site, carriers: [Carrier], receptions: [Reception]) -> List<V
 }
 
 fn check_limits(mast: Site) {
-  claim succeeds
-    == (mast.limit_dbm is not none
-      or estimate.listeners_on(mast.antennas).all(each => each.receiver.limit_dbm is not none))
+  claim succeeds == all_have_limits(estimate.listeners_on(mast.antennas), mast)
 
   for listener in estimate.all_listeners(mast.antennas) { _ = limit_of(listener.receiver, mast) }
 }
 
-fn limit_of(receiver: Receiver, mast: Site) -> Dbm {
-  claim succeeds == (receiver.limit_dbm is not none or mast.limit_dbm is not none)
+fn limit_of(receiver: Receiver, mast: Site) -> LimitDbm {
+  claim succeeds == has_limit(receiver, mast)
 
   receiver.limit_dbm else mast.limit_dbm else fail InvalidSite {
     message: "receiver \"{receiver.name}\" needs a limit_dbm, of its own or at the top of the site",
@@ -89,8 +84,7 @@ fn limit_of(receiver: Receiver, mast: Site) -> Dbm {
 fn judge(mast: Site, carriers: [Carrier], reception: Reception) -> Verdict {
   proved require is_right(reception, mast, carriers)
 
-  claim succeeds
-    == (mast.limit_dbm is not none or reception.listener.receiver.limit_dbm is not none)
+  claim succeeds == has_limit(reception.listener.receiver, mast)
   claim if succeeds { is_verdict_on(result, reception, mast, carriers) }
   claim if succeeds and not result.passes() {
     result.more_filter_db == least_cure_db(carriers, reception, result.limit_dbm)
@@ -143,7 +137,7 @@ fn outages_of(carriers: [Carrier], reception: Reception) -> List<Outage> {
 }
 
 // How much more filter a failing receiver needs. More never raises its total, so this bisects.
-fn least_cure_db(carriers: [Carrier], reception: Reception, limit_dbm: Dbm) -> Int? {
+fn least_cure_db(carriers: [Carrier], reception: Reception, limit_dbm: LimitDbm) -> Int? {
   claim is_cure(result, reception, carriers, limit_dbm)
 
   shapes_db = reception.predictions.map(listed => mixer.shape_db(listed.product))
@@ -171,7 +165,7 @@ fn is_cured_by(
   reception: Reception,
   shapes_db: [F64],
   carriers: [Carrier],
-  limit_dbm: Dbm,
+  limit_dbm: LimitDbm,
 ) -> Bool {
   proved require estimate.are_shapes_of(shapes_db, reception.predictions)
 
@@ -208,6 +202,14 @@ fn typed_sum(rejection_db: LossDb, more_db: Int) -> LossDb {
 
 // The rest of this file defines the words that the claims use.
 
+spec fn has_limit(receiver: Receiver, mast: Site) -> Bool {
+  receiver.limit_dbm is not none or mast.limit_dbm is not none
+}
+
+spec fn all_have_limits(listeners: [Listener], mast: Site) -> Bool {
+  listeners.all(each => has_limit(each.receiver, mast))
+}
+
 pub spec fn is_verdict_on(
   judged: Verdict,
   reception: Reception,
@@ -241,7 +243,7 @@ spec fn has_right_notes(judged: Verdict, reception: Reception) -> Bool {
 
 // Whether a failing receiver passes with this much more filter, and fails with 1 dB less. If
 // there's no figure, it has to fail with all that its `rejection_db` has room for.
-spec fn is_cure(more_db: Int?, was: Reception, carriers: [Carrier], limit_dbm: Dbm) -> Bool {
+spec fn is_cure(more_db: Int?, was: Reception, carriers: [Carrier], limit_dbm: LimitDbm) -> Bool {
   opaque
   used_db = was.listener.receiver.rejection_db.ceil().to_int(0, 1000) else return false
   db = more_db else return reruns_as(false, 1000 - used_db, was, carriers, limit_dbm)
@@ -256,7 +258,7 @@ spec fn reruns_as(
   more_db: Int,
   was: Reception,
   carriers: [Carrier],
-  limit_dbm: Dbm,
+  limit_dbm: LimitDbm,
 ) -> Bool {
   opaque
   if not (typed_sum(was.listener.receiver.rejection_db, more_db) returns _) { return false }

@@ -1,4 +1,5 @@
 import ./helpers { sharing }
+import ./site { Dbm }
 
 // With this intercept, 2A - B is always saturated, at B's power less the filter.
 const saturating = Receiver {
@@ -8,7 +9,7 @@ const saturating = Receiver {
   intercept_dbm: -1000.0,
 }
 
-fn cure_of(rejection_db: LossDb, limit_dbm: site.LimitDbm, b_dbm: Dbm = 44.0) -> Int? {
+fn cure_of(rejection_db: LossDb, limit_dbm: LimitDbm, b_dbm: Dbm = 44.0) -> Int? {
   receiver = Receiver { ..saturating, rejection_db, limit_dbm }
   of(sharing(b_dbm + 3.0, b_dbm, [receiver]))[0].more_filter_db
 }

@@ -1,11 +1,11 @@
 // The lemmas behind `of` and `least_cure_db`.
 part of verdict
 
-proof fn limits_are_kept(listeners: [estimate.Listener], receptions: [Reception]) {
+proof fn limits_are_kept(listeners: [Listener], receptions: [Reception], mast: Site) {
   require is_permutation(receptions.map(each => each.listener), listeners)
 
-  claim listeners.all(each => each.receiver.limit_dbm is not none)
-    == receptions.all(each => each.listener.receiver.limit_dbm is not none)
+  claim all_have_limits(listeners, mast)
+    == all_have_limits(receptions.map(each => each.listener), mast)
 }
 
 proof fn bracket_is_cure(
@@ -13,7 +13,7 @@ proof fn bracket_is_cure(
   enough: Int,
   was: Reception,
   carriers: [Carrier],
-  limit_dbm: Dbm,
+  limit_dbm: LimitDbm,
 ) {
   require 0 <= too_little <= enough <= too_little + 1
   require was.listener.receiver.rejection_db.ceil().to_int(0, 1000) is some(used_db)
