@@ -3,7 +3,7 @@ import math { pi }
 import vectors
 import extra/space
 import ./geometry { Bearing, bearing }
-import ./pattern { is_in_null, near_field_wavelengths }
+import ./pattern { is_in_null }
 import ./products { Hertz }
 import ./site { Antenna, LossDb, Site }
 
@@ -95,7 +95,7 @@ fn between(
   if outward.is_in_null { loss_db = min(loss_db, from.null_depth_db) }
   if back.is_in_null { loss_db = min(loss_db, to.null_depth_db) }
 
-  wavelengths = max(near_field_wavelengths(from.pattern), near_field_wavelengths(to.pattern))
+  wavelengths = max(from.pattern.near_field_wavelengths, to.pattern.near_field_wavelengths)
   near_field_m = wavelengths * light_m_per_s / F64(frequency_hz)
   Coupling {
     free_space_db,

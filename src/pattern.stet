@@ -3,20 +3,14 @@
 import math { pi }
 
 // Beamwidths are between the 3 dB points. `back_db` is how far the back is below the peak, so it's
-// zero for a pattern that's the same all around.
-pub table Pattern | peak_dbi: F64 | vertical_deg: F64 | horizontal_deg: F64 | back_db: F64 {
-  dipole          | 2.15          | 78.0              | 360.0               | 0.0
-  collinear       | 8.15          | 16.0              | 360.0               | 0.0
-  yagi            | 12.0          | 45.0              | 55.0                | 20.0
-  panel           | 16.0          | 10.0              | 65.0                | 25.0
-}
-
-// How many wavelengths it takes for the pattern to form, as a rule of thumb.
-pub table near_field_wavelengths(pattern: Pattern) -> F64 {
-  :dipole    => 1.0
-  :yagi      => 5.0
-  :collinear => 20.0
-  :panel     => 50.0
+// zero for a pattern that's the same all around. `near_field_wavelengths` is how far it takes for
+// the pattern to form, as a rule of thumb.
+pub table Pattern | peak_dbi: F64 | vertical_deg: F64 | horizontal_deg: F64 | back_db: F64
+    | near_field_wavelengths: F64 {
+  dipole    | 2.15 | 78.0 | 360.0 | 0.0  | 1.0
+  collinear | 8.15 | 16.0 | 360.0 | 0.0  | 20.0
+  yagi      | 12.0 | 45.0 | 55.0  | 20.0 | 5.0
+  panel     | 16.0 | 10.0 | 65.0  | 25.0 | 50.0
 }
 
 // How far the envelope of the vertical sidelobes is below the peak.
