@@ -5,7 +5,7 @@ import extra/space
 import ./geometry { Bearing, bearing }
 import ./pattern { is_in_null }
 import ./products { Hertz }
-import ./site { Antenna, LossDb, Site }
+import ./site { Antenna, Site }
 
 const light_m_per_s = 299_792_458.0
 
@@ -34,6 +34,76 @@ pub fn view(from: Antenna, to: Antenna) -> View {
   }
 }
 
+// The path between two of a site's antennas. A measured figure takes the place of the estimate, and
+// a null caps it just the same.
+pub fn on(mast: Site, from: Antenna, to: Antenna, frequency_hz: Hertz) -> Coupling {
+  claim result.is_measured == (mast.measured_db(from.name, to.name) is not none)
+  claim if mast.measured_db(from.name, to.name) is some(db) {
+    result.uncapped_db == db and not result.is_near_field
+  }
+
+  claim if crosses_null(from, to) { result.loss_db <= from.null_depth_db }
+  claim if crosses_null(to, from) { result.loss_db <= to.null_depth_db }
+
+  // A cap never adds loss, and takes off only what one of the path's nulls calls for.
+  claim 0.0 <= result.loss_db <= result.uncapped_db
+  claim result.loss_db == result.uncapped_db
+    or (crosses_null(from, to) and result.loss_db == from.null_depth_db)
+    or (crosses_null(to, from) and result.loss_db == to.null_depth_db)
+
+  (outward, back) = (view(from, to), view(to, from))
+  distance_m = outward.bearing.distance_m
+  free_space_db = free_space_loss_db(distance_m, frequency_hz)
+  measured_db = mast.measured_db(from.name, to.name)
+  uncapped_db: Loss = measured_db else estimated_db(free_space_db, outward, back)
+  Coupling {
+    free_space_db,
+    uncapped_db,
+    loss_db: capped(capped(uncapped_db, from, outward), to, back),
+    is_near_field: measured_db is none and distance_m < near_field_m(from, to, frequency_hz),
+    is_measured: measured_db is not none,
+  }
+}
+
+fn free_space_loss_db(distance_m: F64, frequency_hz: Hertz) -> F64 {
+  wavelength_m = light_m_per_s / F64(frequency_hz)
+  20.0 * (distance_m.log10() + (4.0 * pi / wavelength_m).log10())
+}
+
+fn estimated_db(free_space_db: F64, outward: View, back: View) -> Loss {
+  // Very close together, the far-field formula would deliver more power than was sent.
+  max(free_space_db - outward.gain_dbi - back.gain_dbi, 0.0)
+}
+
+// Applies the null cap of one end of a path, given that antenna's view of the other.
+fn capped(loss_db: Loss, antenna: Antenna, seen: View) -> Loss {
+  if seen.is_in_null { min(loss_db, antenna.null_depth_db) } else { loss_db }
+}
+
+// How far apart two antennas have to be for both of their patterns to form.
+fn near_field_m(a: Antenna, b: Antenna, frequency_hz: Hertz) -> F64 {
+  wavelengths = max(a.pattern.near_field_wavelengths, b.pattern.near_field_wavelengths)
+
+  // The product is exact, so this rounds only once. A multiple of the wavelength would round twice,
+  // and could mark a path that's exactly this long.
+  wavelengths * light_m_per_s / F64(frequency_hz)
+}
+
+// A path that wasn't measured is just what it would be if the site had no measurements.
+pub proof fn other_measurements_change_nothing(
+  mast: Site,
+  from: Antenna,
+  to: Antenna,
+  frequency_hz: Hertz,
+) {
+  require mast.measured_db(from.name, to.name) is none
+
+  claim identical(
+    on(mast, from, to, frequency_hz),
+    on(Site { ..mast, measured: [] }, from, to, frequency_hz),
+  )
+}
+
 // Whether the path to `to` goes through the axial null of `from`: the cone within 10 degrees of
 // its axis, with a little room for rounding. This calls none of the program's own code, so that a
 // slip in `bearing` or `is_in_null` can't change it too.
@@ -49,59 +119,4 @@ pub spec fn crosses_null(from: Antenna, to: Antenna) -> Bool {
     vectors.vec3(to.east_m - from.east_m, to.north_m - from.north_m, to.height_m - from.height_m)
   seen = mount.inverse().rotate(path * 1024.0.powi(10))  // Any length has the same direction.
   90.0 - seen.z.atan2(seen.x.hypot(seen.y)).to_degrees().abs() <= 10.0 + 1e-9
-}
-
-// The path between two of a site's antennas.
-pub fn on(mast: Site, from: Antenna, to: Antenna, frequency_hz: Hertz) -> Coupling {
-  claim if mast.measured_db(from.name, to.name) is some(db) {
-    result.is_measured and result.uncapped_db == db and not result.is_near_field
-  } else {
-    identical(result, between(from, to, frequency_hz, none))
-  }
-
-  between(from, to, frequency_hz, mast.measured_db(from.name, to.name))
-}
-
-// A measured figure takes the place of the estimate, and a null caps it just the same.
-fn between(
-  from: Antenna,
-  to: Antenna,
-  frequency_hz: Hertz,
-  measured_db: LossDb? = none,
-) -> Coupling {
-  claim if measured_db is some(db) { result.uncapped_db == db and not result.is_near_field }
-  claim result.is_measured == (measured_db is not none)
-
-  claim if crosses_null(from, to) { result.loss_db <= from.null_depth_db }
-  claim if crosses_null(to, from) { result.loss_db <= to.null_depth_db }
-
-  // A cap never adds loss, and takes off only what one of the path's nulls calls for.
-  claim 0.0 <= result.loss_db <= result.uncapped_db
-  claim result.loss_db == result.uncapped_db
-    or (crosses_null(from, to) and result.loss_db == from.null_depth_db)
-    or (crosses_null(to, from) and result.loss_db == to.null_depth_db)
-
-  outward = view(from, to)
-  back = view(to, from)
-  distance_m = outward.bearing.distance_m
-  wavelength_m = light_m_per_s / F64(frequency_hz)
-  free_space_db = 20.0 * (distance_m.log10() + (4.0 * pi / wavelength_m).log10())
-
-  // Very close together, the far-field formula would deliver more power than was sent.
-  estimated_db: Loss = max(free_space_db - outward.gain_dbi - back.gain_dbi, 0.0)
-  uncapped_db: Loss = measured_db else estimated_db
-
-  var loss_db = uncapped_db
-  if outward.is_in_null { loss_db = min(loss_db, from.null_depth_db) }
-  if back.is_in_null { loss_db = min(loss_db, to.null_depth_db) }
-
-  wavelengths = max(from.pattern.near_field_wavelengths, to.pattern.near_field_wavelengths)
-  near_field_m = wavelengths * light_m_per_s / F64(frequency_hz)
-  Coupling {
-    free_space_db,
-    uncapped_db,
-    loss_db,
-    is_near_field: measured_db is none and distance_m < near_field_m,
-    is_measured: measured_db is not none,
-  }
 }

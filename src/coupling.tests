@@ -1,9 +1,20 @@
 import ./helpers { aim, dipole_at, is_near, placed }
 import ./pattern { Pattern }
-import ./site { Degrees, LossDb }
+import ./site { Degrees, LossDb, Measurement }
 
 // Its wavelength is one meter.
 const frequency = 299_792_458
+
+// The path from `a` to `b`, on a site that has just those two.
+fn between(a: Antenna, b: Antenna, hertz: Hertz, measured_db: LossDb? = none) -> Coupling {
+  (from, to) = (Antenna { ..a, name: "a" }, Antenna { ..b, name: "b" })
+  var mast = Site { max_order: 1, antennas: [from, to] }
+  if measured_db is some(isolation_db) {
+    mast.measured.push(Measurement { between: ["a", "b"], isolation_db })
+  }
+
+  on(mast, from, to, hertz)
+}
 
 test "dipoles side by side lose what Friis's formula says" {
   path = between(dipole_at(0.0, 0.0, 20.0), dipole_at(10.0, 0.0, 20.0), frequency)
@@ -217,7 +228,7 @@ test "on any mounts, an estimate is near field just within the larger of the two
 
 test "a path that's exactly as long as the figure isn't near field" {
   other = Antenna { ..dipole_at(0.0, 0.0, 20.0), pattern: each(Pattern.all) }
-  per_meter = each(1, 10, 1000)
+  per_meter = each(1, 10, 11, 1000)  // At 11, rounding the wavelength first would mark it.
   edge = dipole_at(rule_of_thumb(other.pattern) / F64(per_meter), 0.0, 20.0)
   expect not between(edge, other, frequency * per_meter).is_near_field
   expect between(edge, other, frequency * per_meter - 1).is_near_field
