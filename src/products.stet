@@ -1,5 +1,7 @@
 // Finds the mixing products that land in a band. All of its arithmetic is in whole hertz.
 
+part proofs/products
+
 // The radio spectrum ends at 3 THz. These two ranges keep every sum far inside an Int.
 pub type Hertz = Int where 1 <= it <= 3_000_000_000_000
 pub type MaxOrder = Int where 1 <= it <= 1000
@@ -8,56 +10,6 @@ pub type MaxOrder = Int where 1 <= it <= 1000
 pub data Term { signal: Int, coefficient: Int }
 
 pub data Product { terms: List<Term>, order: Int, frequency_hz: Int }
-
-// Each signal appears at most once, in rising order, and never with a coefficient of zero. So a set
-// of signals and coefficients has exactly one such list.
-pub spec fn is_canonical(terms: [Term], count: Int) -> Bool {
-  last = terms.last() else return true
-  0 <= last.signal < count
-    and last.coefficient != 0
-    and is_canonical(terms[..terms.size - 1], last.signal)
-}
-
-pub spec fn order_of(terms: [Term]) -> Int { terms.sum(term => term.coefficient.abs()) }
-
-pub spec fn frequency_of(terms: [Term], frequencies: [Hertz]) -> Int {
-  terms.sum(term => term.coefficient * (frequencies.get(term.signal) else 0))
-}
-
-// Whether these terms belong in the list for a band.
-pub spec fn is_wanted(
-  terms: [Term],
-  frequencies: [Hertz],
-  count: Int,
-  max_order: Int,
-  low: Int,
-  high: Int,
-) -> Bool {
-  is_canonical(terms, count)
-    and order_of(terms) <= max_order
-    and low <= frequency_of(terms, frequencies) <= high
-}
-
-pub spec fn is_exact(product: Product, frequencies: [Hertz]) -> Bool {
-  product.order == order_of(product.terms)
-    and product.frequency_hz == frequency_of(product.terms, frequencies)
-}
-
-pub spec fn has_no_repeats(found: [Product]) -> Bool {
-  every i in 0..found.size {
-    every j in 0..i { found[i].terms != found[j].terms }
-  }
-}
-
-pub spec fn lists(found: [Product], terms: [Term]) -> Bool {
-  any product in found { product.terms == terms }
-}
-
-// Whether the search reaches these terms before it tries this signal and coefficient.
-spec fn comes_before(terms: [Term], signal: Int, coefficient: Int) -> Bool {
-  last = terms.last() else return true
-  last.signal < signal or (last.signal == signal and last.coefficient < coefficient)
-}
 
 // Returns each product of `frequencies`, up to `max_order`, that's from `low` to `high`. The band
 // is above zero, so it never has both a product and its negation, which are the same signal.
@@ -84,42 +36,6 @@ pub fn in_band(
   // The search can take minutes to find that there's nothing.
   if not is_in_reach(frequencies, max_order, low, high) { return [] }
   search(frequencies, frequencies.size, max_order, low, high)
-}
-
-// Whether a product could land in the band, if the signals were anywhere from the lowest of these
-// frequencies to the highest.
-fn is_in_reach(frequencies: [Hertz], max_order: MaxOrder, low: Hertz, high: Hertz) -> Bool {
-  proved require frequencies.is_sorted()
-
-  claim every terms: List<Term> {
-    if is_wanted(terms, frequencies, frequencies.size, max_order, low, high) { result }
-  } by {
-    if is_wanted(terms, frequencies, frequencies.size, max_order, low, high)
-        and frequencies.size > 0 {
-      (bottom, top) = (frequencies[0], frequencies[frequencies.size - 1])
-      within_spread(terms, frequencies, frequencies.size, bottom, top)
-      widened(added_in(terms), order_of(terms), max_order, bottom, top, low, high)
-    }
-  }
-
-  lowest = frequencies.first() else return false
-  highest = frequencies[frequencies.size - 1]
-
-  // Adding one more signal and taking one off only widens the reach, so two orders cover the rest.
-  order_reaches(max_order, lowest, highest, low, high)
-    or order_reaches(max_order - 1, lowest, highest, low, high)
-}
-
-// The same, for the products of just this order.
-fn order_reaches(order: Int, lowest: Hertz, highest: Hertz, low: Hertz, high: Hertz) -> Bool {
-  for added in 0..order + 1 {
-    taken = order - added
-    if added * lowest - taken * highest <= high and low <= added * highest - taken * lowest {
-      return true
-    }
-  }
-
-  false
 }
 
 // Returns the products of the first `count` signals. It chooses a product's last term, and then
@@ -217,55 +133,90 @@ fn last_signals(
   (first, frequencies[..count].partition_point(frequency => frequency <= furthest))
 }
 
-proof fn within_reach(terms: [Term], frequencies: [Hertz], count: Int, highest: Int) {
-  require 0 <= count <= frequencies.size, highest >= 0, is_canonical(terms, count)
-  require every at in 0..count { frequencies[at] <= highest }
+// Whether a product could land in the band, if the signals were anywhere from the lowest of these
+// frequencies to the highest.
+fn is_in_reach(frequencies: [Hertz], max_order: MaxOrder, low: Hertz, high: Hertz) -> Bool {
+  proved require frequencies.is_sorted()
 
-  claim frequency_of(terms, frequencies).abs() <= order_of(terms) * highest
-
-  if terms.last() is some(last) {
-    within_reach(terms[..terms.size - 1], frequencies, last.signal, highest)
+  claim every terms: List<Term> {
+    if is_wanted(terms, frequencies, frequencies.size, max_order, low, high) { result }
+  } by {
+    if is_wanted(terms, frequencies, frequencies.size, max_order, low, high)
+        and frequencies.size > 0 {
+      (bottom, top) = (frequencies[0], frequencies[frequencies.size - 1])
+      within_spread(terms, frequencies, frequencies.size, bottom, top)
+      widened(added_in(terms), order_of(terms), max_order, bottom, top, low, high)
+    }
   }
-}
 
-// How many signals a product adds, counting each as often as its coefficient says.
-spec fn added_in(terms: [Term]) -> Int { terms.sum(term => max(term.coefficient, 0)) }
+  lowest = frequencies.first() else return false
+  highest = frequencies[frequencies.size - 1]
 
-proof fn within_spread(terms: [Term], frequencies: [Hertz], count: Int, lowest: Int, highest: Int) {
-  require 0 <= count <= frequencies.size, is_canonical(terms, count)
-  require every at in 0..count { lowest <= frequencies[at] <= highest }
-
-  spec added = added_in(terms)
-  spec taken = order_of(terms) - added
-  claim added >= 0 and taken >= 0
-  claim added * lowest - taken * highest
-    <= frequency_of(terms, frequencies)
-    <= added * highest - taken * lowest
-
-  if terms.last() is some(last) {
-    within_spread(terms[..terms.size - 1], frequencies, last.signal, lowest, highest)
-  }
-}
-
-proof fn widened(
-  added: Int,
-  order: Int,
-  max_order: MaxOrder,
-  lowest: Hertz,
-  highest: Hertz,
-  low: Hertz,
-  high: Hertz,
-) {
-  require 0 <= added <= order <= max_order, lowest <= highest
-  require added * lowest - (order - added) * highest <= high
-  require low <= added * highest - (order - added) * lowest
-
-  claim order_reaches(max_order, lowest, highest, low, high)
+  // Adding one more signal and taking one off only widens the reach, so two orders cover the rest.
+  order_reaches(max_order, lowest, highest, low, high)
     or order_reaches(max_order - 1, lowest, highest, low, high)
+}
 
-  decreases max_order - order
-
-  if order + 2 <= max_order {
-    widened(added + 1, order + 2, max_order, lowest, highest, low, high)
+// The same, for the products of just this order.
+fn order_reaches(order: Int, lowest: Hertz, highest: Hertz, low: Hertz, high: Hertz) -> Bool {
+  for added in 0..order + 1 {
+    taken = order - added
+    if added * lowest - taken * highest <= high and low <= added * highest - taken * lowest {
+      return true
+    }
   }
+
+  false
+}
+
+// The rest of this file defines the words that the claims use.
+
+// Each signal appears at most once, in rising order, and never with a coefficient of zero. So a set
+// of signals and coefficients has exactly one such list.
+pub spec fn is_canonical(terms: [Term], count: Int) -> Bool {
+  last = terms.last() else return true
+  0 <= last.signal < count
+    and last.coefficient != 0
+    and is_canonical(terms[..terms.size - 1], last.signal)
+}
+
+pub spec fn order_of(terms: [Term]) -> Int { terms.sum(term => term.coefficient.abs()) }
+
+pub spec fn frequency_of(terms: [Term], frequencies: [Hertz]) -> Int {
+  terms.sum(term => term.coefficient * (frequencies.get(term.signal) else 0))
+}
+
+// Whether these terms belong in the list for a band.
+pub spec fn is_wanted(
+  terms: [Term],
+  frequencies: [Hertz],
+  count: Int,
+  max_order: Int,
+  low: Int,
+  high: Int,
+) -> Bool {
+  is_canonical(terms, count)
+    and order_of(terms) <= max_order
+    and low <= frequency_of(terms, frequencies) <= high
+}
+
+pub spec fn is_exact(product: Product, frequencies: [Hertz]) -> Bool {
+  product.order == order_of(product.terms)
+    and product.frequency_hz == frequency_of(product.terms, frequencies)
+}
+
+pub spec fn has_no_repeats(found: [Product]) -> Bool {
+  every i in 0..found.size {
+    every j in 0..i { found[i].terms != found[j].terms }
+  }
+}
+
+pub spec fn lists(found: [Product], terms: [Term]) -> Bool {
+  any product in found { product.terms == terms }
+}
+
+// Whether the search reaches these terms before it tries this signal and coefficient.
+spec fn comes_before(terms: [Term], signal: Int, coefficient: Int) -> Bool {
+  last = terms.last() else return true
+  last.signal < signal or (last.signal == signal and last.coefficient < coefficient)
 }
