@@ -122,7 +122,7 @@ fn last_signals(
     }
   } by {
     if terms.last() is some(last) {
-      within_reach(terms, frequencies, last.signal + 1, frequencies[last.signal])
+      within_spread(terms, frequencies, last.signal + 1, 0, frequencies[last.signal])
     }
   }
 
@@ -145,7 +145,7 @@ fn is_in_reach(frequencies: [Hertz], max_order: MaxOrder, low: Hertz, high: Hert
         and frequencies.size > 0 {
       (bottom, top) = (frequencies[0], frequencies[frequencies.size - 1])
       within_spread(terms, frequencies, frequencies.size, bottom, top)
-      widened(added_in(terms), order_of(terms), max_order, bottom, top, low, high)
+      top_two_orders_suffice(added_in(terms), order_of(terms), max_order, bottom, top, low, high)
     }
   }
 

@@ -1,20 +1,10 @@
 // The lemmas behind `last_signals` and `is_in_reach`, which let the search skip work.
 part of products
 
-proof fn within_reach(terms: [Term], frequencies: [Hertz], count: Int, highest: Int) {
-  require 0 <= count <= frequencies.size, highest >= 0, is_canonical(terms, count)
-  require every at in 0..count { frequencies[at] <= highest }
-
-  claim frequency_of(terms, frequencies).abs() <= order_of(terms) * highest
-
-  if terms.last() is some(last) {
-    within_reach(terms[..terms.size - 1], frequencies, last.signal, highest)
-  }
-}
-
 // How many signals a product adds, counting each as often as its coefficient says.
 spec fn added_in(terms: [Term]) -> Int { terms.sum(term => max(term.coefficient, 0)) }
 
+// A product's frequency is between those that it would have with its signals at the two extremes.
 proof fn within_spread(terms: [Term], frequencies: [Hertz], count: Int, lowest: Int, highest: Int) {
   require 0 <= count <= frequencies.size, is_canonical(terms, count)
   require every at in 0..count { lowest <= frequencies[at] <= highest }
@@ -31,7 +21,8 @@ proof fn within_spread(terms: [Term], frequencies: [Hertz], count: Int, lowest: 
   }
 }
 
-proof fn widened(
+// If a product of any order could reach the band, so could one of the two highest orders.
+proof fn top_two_orders_suffice(
   added: Int,
   order: Int,
   max_order: MaxOrder,
@@ -50,6 +41,6 @@ proof fn widened(
   decreases max_order - order
 
   if order + 2 <= max_order {
-    widened(added + 1, order + 2, max_order, lowest, highest, low, high)
+    top_two_orders_suffice(added + 1, order + 2, max_order, lowest, highest, low, high)
   }
 }
