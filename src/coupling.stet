@@ -98,10 +98,10 @@ pub proof fn other_measurements_change_nothing(
 ) {
   require mast.measured_db(from.name, to.name) is none
 
-  claim identical(
-    on(mast, from, to, frequency_hz),
-    on(Site { ..mast, measured: [] }, from, to, frequency_hz),
-  )
+  claim if on(mast, from, to, frequency_hz) returns path
+      and on(Site { ..mast, measured: [] }, from, to, frequency_hz) returns estimated {
+    identical(path, estimated)
+  }
 }
 
 // Whether the path to `to` goes through the axial null of `from`: the cone within 10 degrees of

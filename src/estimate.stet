@@ -158,6 +158,7 @@ fn predict(
   predictions.sort_by(
     listed => (-listed.level.dbm, listed.product.order, listed.product.frequency_hz)
   )
+  proof reordering_repeats_nothing(predictions, found)
   predictions
 }
 

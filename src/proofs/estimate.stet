@@ -1,4 +1,4 @@
-// The lemmas behind `receive`.
+// The lemmas behind `receive` and `predict`.
 part of estimate
 
 proof fn carrier_arrives(
@@ -17,22 +17,15 @@ proof fn carrier_arrives(
   claim dbm <= carrier.transmitter.power_dbm
   claim is_within_null_depths(dbm, mast.antennas, carrier, listener)
 
-  (frequency, receiver) = (carrier.transmitter.frequency_hz, listener.receiver)
+  (sent, receiver) = (carrier.transmitter, listener.receiver)
   (from, to) = (mast.antennas[carrier.antenna], mast.antennas[listener.antenna])
   if carrier.antenna != listener.antenna {
-    power_dbm = carrier.transmitter.power_dbm
-    path_db = coupling.on(mast, from, to, frequency).loss_db
-    filter_db = if receiver.low_hz <= frequency <= receiver.high_hz {
-      0.0
-    } else {
-      receiver.rejection_db
-    }
-
-    loss_leaves_no_more(power_dbm, path_db, filter_db)
-    less_loss_leaves_more(power_dbm, path_db, from.null_depth_db, filter_db, receiver.rejection_db)
-    less_loss_leaves_more(power_dbm, path_db, to.null_depth_db, filter_db, receiver.rejection_db)
+    path_db = coupling.on(mast, from, to, sent.frequency_hz).loss_db
+    loss_leaves_no_more(sent.power_dbm, path_db, receiver.rejection_db)
+    less_loss_leaves_more(sent.power_dbm, path_db, from.null_depth_db, receiver.rejection_db)
+    less_loss_leaves_more(sent.power_dbm, path_db, to.null_depth_db, receiver.rejection_db)
   } else {
-    loss_leaves_no_more(carrier.transmitter.power_dbm, receiver.rejection_db, receiver.duplexer_db)
+    loss_leaves_no_more(sent.power_dbm, receiver.rejection_db, receiver.duplexer_db)
   }
 }
 
@@ -41,6 +34,16 @@ proof fn loss_leaves_no_more(dbm: Dbm, first: coupling.Loss, second: LossDb) {
 }
 
 // Rounding keeps two results in order.
-proof fn less_loss_leaves_more(dbm: Dbm, path: F64, depth: LossDb, filter: LossDb, most: LossDb) {
-  claim if 0.0 <= path <= depth and filter <= most { dbm - path - filter >= dbm - depth - most }
+proof fn less_loss_leaves_more(dbm: Dbm, path: F64, depth: LossDb, filter: LossDb) {
+  claim if 0.0 <= path <= depth {
+    dbm - path >= dbm - depth - filter and dbm - path - filter >= dbm - depth - filter
+  }
+}
+
+proof fn reordering_repeats_nothing(predictions: [Prediction], found: [Product]) {
+  require is_permutation(products_of(predictions), found), products.has_no_repeats(found)
+
+  claim products.has_no_repeats(products_of(predictions))
+
+  permutation_distinct(products_of(predictions), found, product => product.terms)
 }

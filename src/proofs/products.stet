@@ -15,6 +15,9 @@ proof fn within_spread(terms: [Term], frequencies: [Hertz], count: Int, lowest: 
   claim added * lowest - taken * highest
     <= frequency_of(terms, frequencies)
     <= added * highest - taken * lowest
+  claim if 0 <= lowest <= highest {
+    frequency_of(terms, frequencies).abs() <= order_of(terms) * highest
+  }
 
   if terms.last() is some(last) {
     within_spread(terms[..terms.size - 1], frequencies, last.signal, lowest, highest)
