@@ -44,6 +44,4 @@ proof fn reordering_repeats_nothing(predictions: [Prediction], found: [Product])
   require is_permutation(products_of(predictions), found), products.has_no_repeats(found)
 
   claim products.has_no_repeats(products_of(predictions))
-
-  permutation_distinct(products_of(predictions), found, product => product.terms)
 }
