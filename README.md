@@ -1,39 +1,91 @@
 # mastmix
 
-Estimates the coupling loss between the antennas on a mast, and lists the intermodulation products
-that land in each receiver, with their predicted levels. With `--verdict`, it says whether each
+mastmix is a command for radio engineers who put several transmitters and receivers on one mast.
+Strong signals that reach a receiver mix in its front end, and make new signals at sums and
+differences of their frequencies. Those are called *intermodulation products*. For example, carriers
+at 155 and 156 MHz make one at 2 × 155 − 156 = 154 MHz, which can drown a receiver on that channel.
+
+You describe the antennas and radios in a file. The program estimates the *coupling loss* between
+the antennas, which is how much weaker a signal gets on its way from one to another. It then lists
+the products that land in each receiver, with their predicted levels. It can also say whether each
 receiver will work, and what would cure one that won't.
 
-    stet build                        # writes tmp/main
-    tmp/main examples/hilltop.json    # or - for standard input
+## A first site
+This mast has two transmitters on one antenna, and a receiver on another. `max_order` says how far
+to look. A product's *order* is the sum of its coefficients without their signs, so the one above
+has order 3. Save this as site.json, in the project's folder:
 
-The [report](examples/hilltop.txt) has the direction from each antenna to every other, the loss from
-each transmitter to every other antenna, and then each receiver's products, strongest first:
+```json
+{
+  "max_order": 3,
+  "limit_dbm": -119,
+  "antennas": [
+    {
+      "name": "side", "height_m": 30, "east_m": 3, "pattern": "dipole", "null_depth_db": 30,
+      "transmitters": [
+        {"name": "police", "frequency_hz": 155000000, "power_dbm": 47},
+        {"name": "roads", "frequency_hz": 156000000, "power_dbm": 44}
+      ]
+    },
+    {
+      "name": "top", "height_m": 34, "pattern": "dipole", "null_depth_db": 30,
+      "receivers": [
+        {"name": "fire", "low_hz": 153993750, "high_hz": 154006250, "rejection_db": 25}
+      ]
+    }
+  ]
+}
+```
 
-    Receiver fire on top, 153.993750 to 154.006250 MHz, up to order 5
-           MHz  Order  Level dBm  Product                 Note
-    154.000000      3     -97.00  2*police - roads
-    154.000000      3    -104.99  pager + roads - police
+Build the program, which writes tmp/main, and run it. To read standard input, give `-` as the file.
 
-It exits with 0 whether or not any product lands, 1 for a mistake in the site, 2 for a wrong command
-line or a file that can't be read, 3 if output was lost, and 4 if a receiver fails `--verdict`. A
-closed pipe, as with `| head`, ends it quietly with 141.
+```sh
+stet build
+tmp/main site.json
+```
+
+It prints this report:
+
+```text
+Directions, in the frame of the first antenna
+From  To    Distance m  Azimuth  Elevation  Gain dBi  Note
+side  top         5.00   -90.00      53.13     -3.61
+top   side        5.00    90.00     -53.13     -3.61
+
+Coupling
+Transmitter  From  To          MHz  Free space dB  Loss dB  Note
+police       side  top  155.000000          30.23    37.46
+roads        side  top  156.000000          30.29    37.52
+
+Receiver fire on top, 153.993750 to 154.006250 MHz, up to order 3
+       MHz  Order  Level dBm  Product           Note
+154.000000      3     -89.44  2*police - roads
+```
+
+The report has the direction from each antenna to every other, the loss from each transmitter to
+every other antenna, and then each receiver's products, strongest first. Here one product lands in
+the fire receiver, at -89.44 dBm. [examples/hilltop.json](examples/hilltop.json) is a larger site,
+and [its report](examples/hilltop.txt) is beside it.
+
+The program exits with 0 whether or not any product lands, 1 for a mistake in the site, 2 for a wrong
+command line or a file that can't be read, 3 if output was lost, and 4 if a receiver fails
+`--verdict`. A closed pipe, as with `| head`, ends it quietly with 141.
 
 ## Verdicts
-Give each receiver a `limit_dbm`, or put one at the top of the site for all that have none. Either
-is from -1,000 to 0. Then `tmp/main --verdict examples/repeater.json` prints this in place of the
-report:
+A verdict compares a receiver's products with the most interference that it can bear. Give each
+receiver a `limit_dbm`, or put one at the top of the site for all that have none. Either is from
+-1,000 to 0. For the site above, `tmp/main --verdict site.json` prints this in place of the report:
 
-    Verdicts, up to order 3
-    Receiver  Products  Total dBm  Limit dBm  Margin dB  More filter dB  Verdict  Note
-    fire-rx          3       2.00    -119.00    -121.00              41  fail     default intercept
+```text
+Verdicts, up to order 3
+Receiver  Products  Total dBm  Limit dBm  Margin dB  More filter dB  Verdict  Note
+fire             1     -89.44    -119.00     -29.56              10  fail     default intercept
 
-    Receiver fire-rx, with one transmitter off
-    Transmitter  Products  Total dBm  Verdict
-    bus                 1     -40.97  fail
-    roads               1      -1.05  fail
-    taxi                1      -0.97  fail
-    fire-tx             2       2.00  fail
+Receiver fire, with one transmitter off
+Transmitter  Products  Total dBm  Verdict
+police              0          -  pass
+roads               0          -  pass
+```
 
 The total is the sum of the powers of all that the report lists for the receiver, which fails if
 that's above its limit. The worst margin is first. **More filter** is the least whole number to add
@@ -63,10 +115,11 @@ blocking by a strong carrier. Any of those can spoil a receiver that passes.
 The limit is compared with levels after the duplexer and the filter, at the receiver's own input.
 
 ## The site file
-It's JSON, like [examples/hilltop.json](examples/hilltop.json), with `max_order` (1 to 1,000), a
-list of `antennas`, and an optional `limit_dbm` and [`measured`](#measured-isolation). A field with
-no default is required, and an unknown one is refused. Write `max_order`, `frequency_hz`, `low_hz`
-and `high_hz` in digits alone, with no point or exponent: `460100000`, and not `460.1e6`.
+A site is a JSON object with `max_order` (1 to 1,000), a list of `antennas`, and an optional
+`limit_dbm` and [`measured`](#measured-isolation). A field with no default is required, and an
+unknown one is refused. So are two antennas in exactly the same place, since there's no direction
+between them. Write `max_order`, `frequency_hz`, `low_hz` and `high_hz` in digits alone, with no
+point or exponent: `460100000`, and not `460.1e6`.
 
 `frequency_hz` and `high_hz` must be at least 100,000, and a limit at most 0, which catches `155` for
 155 MHz and `119` for -119 dBm. **A figure in kHz can still get through,** since `155000` is read as
@@ -111,9 +164,11 @@ and `high_hz` in digits alone, with no point or exponent: `460100000`, and not `
 - The two add up, so count nothing twice. If a bandpass duplexer isolates by 90 dB and takes 30 dB
   off other antennas' carriers, add 30 to `rejection_db` and enter 60 as `duplexer_db`.
 
-Each receiver has its own figures, even on a shared antenna. On an antenna with no transmitter,
-`duplexer_db` changes nothing. [examples/repeater.json](examples/repeater.json) has a repeater
-behind a notch duplexer.
+A transmitter on a receiver's own antenna reaches it with no path loss, so only these two figures
+are between them. Each receiver has its own, even on a shared antenna. On an antenna with no
+transmitter, `duplexer_db` changes nothing. [examples/repeater.json](examples/repeater.json) has a
+repeater behind a notch duplexer, with its [report](examples/repeater.txt) and its
+[verdict](examples/repeater-verdict.txt).
 
 ## Measured isolation
 Once the antennas are up, list what you measured between any pairs of them at the top of the site,
