@@ -93,6 +93,10 @@ to its `rejection_db` to make it pass, or `no help` if nothing that keeps that w
 as with a strong carrier in the passband. Each receiver that fails then has a table of what would be
 left with one transmitter off, for the five that would help most.
 
+More filter doesn't consider how close the carriers are to the passband, so there may be no real
+filter that gives that much. A simplex radio's own transmitter counts as a carrier in its passband,
+although it never sends while the radio listens, so that receiver fails with `no help`.
+
 The **Note** says what a pass or a failure rests on that may not be true of your site:
 - `near field`: a transmitter in one of the receiver's products has [that note](#the-model) on its
   Coupling row to the receiver's antenna, so the loss is only a rough estimate. Measure that pair.
@@ -101,8 +105,10 @@ The **Note** says what a pass or a failure rests on that may not be true of your
   dB that it's lower adds 2 dB to a third-order product, so a real -10 can cost 60 dB.
 
 **A pass covers only the listed products,** which are made in the receiver's front end, up to
-`max_order`. It doesn't cover mixing in a transmitter or in corroded metal, transmitter noise, or
-blocking by a strong carrier. Any of those can spoil a receiver that passes.
+`max_order`. It doesn't cover the harmonics that a transmitter sends out itself, transmitter noise,
+or blocking by a strong carrier. Nor does it cover mixing in a transmitter or in corroded metal,
+whose products have the same frequencies but other levels. Any of those can spoil a receiver that
+passes.
 
 **To get a limit from a data sheet:**
 1. Take the receiver's *sensitivity* in dBm, such as the one for 12 dB SINAD or 5% bit errors. If
@@ -151,6 +157,9 @@ point or exponent: `460100000`, and not `460.1e6`.
 | `rejection_db` | What its filter takes off each carrier outside the passband, from any antenna | 0 |
 | `duplexer_db` | What such a carrier also loses if it's sent from this antenna, 0 to 1,000 | 0 |
 | `limit_dbm` | The most interference it can bear, -1,000 to 0. Only `--verdict` needs one | the site's |
+
+**Widen the passband for modulated carriers.** The program gives a product no width, so one that's
+1 Hz outside the passband isn't listed, although a real one would spill into it.
 
 **Which figure goes where.** Enter each as a positive number.
 - `duplexer_db` is the duplexer's *TX-to-RX isolation* at the transmit frequency, which a data sheet
@@ -225,11 +234,16 @@ duplexer, and the filter. That's adjusted for the product's form, so A + B − C
 It's never above its weakest carrier, and is marked `saturated` where that limit applies. Harmonics
 are listed, and so is a `carrier` that's itself in the passband, as order 1.
 
+## What a large site costs
 The work grows steeply with the order. 300 transmitters and 100 receivers at order 3 take under a
 second, and 100 transmitters and 10 receivers at order 5 take about 6 seconds and 100 MB. But 30
 transmitters at order 9 take about 100 seconds for each receiver, even if nothing lands in it. The
-whole report is held in memory, at about 500 MB for a million products. `--verdict` takes about as
-long as the report, or half as long again for a receiver with millions of products.
+whole report is held in memory, at up to about 500 MB for a million products. `--verdict` takes
+about as long as the report, or half as long again for a receiver with millions of products.
+
+**A crowded band costs far more** than those 6 seconds and 100 MB. With 100 transmitters every
+50 kHz from 460 MHz, and 10 receivers, 12.5 kHz wide, every 50 kHz from 465 MHz, order 5 took
+112 seconds and 7.6 GB, for 35 million products.
 
 There's no such wait for a receiver that's out of reach of every product of any frequencies between
 the site's lowest carrier and its highest, as a 155 MHz one is from carriers at 460 to 465 MHz, up
