@@ -253,45 +253,35 @@ to order 7. It gets its empty list at once. One carrier in another band can brin
 What's proved holds for every site. The proofs start after the JSON is decoded, and they stop
 before anything is printed. They don't rule out a crash, a long wait or running out of memory.
 
-Proved:
-- A decoded site is accepted just when no name is used twice for the same kind of thing, no two
-  antennas are in one place, and each measurement names two different antennas whose pair isn't
-  listed again.
-- Reordering an accepted site's antennas, transmitters, receivers or measurements, or the two names
-  in one, changes nothing that the report is made from.
-- Each transmitter and each receiver is counted once, on its own antenna.
-- A receiver's list has every product of the site's transmitters that's in its passband, up to
-  `max_order`, and no others. No set of signals and coefficients is in it twice.
-- Each one's frequency is exact, and its order is the sum of its coefficients' absolute values.
-- Each list is strongest first. Equal levels go by order, and then by frequency.
-- A path within 10° of an antenna's axis has no more loss than that antenna's null depth, even if it
-  was measured. No loss is negative.
-- An estimated path is capped only in such a null, and the cap never adds loss.
-- A measured pair's loss before the cap is the file's figure, in both directions and at every
-  frequency. Outside a null it's also the final loss, but that's only tested.
-- A path that wasn't measured is just what it would be with no measurements.
-- Whatever the measurements are, each receiver lists the same products.
-- A carrier from another antenna reaches a receiver at its power, less the capped loss and the
-  filter. One from its own antenna loses the filter and the duplexer. Neither of those takes
-  anything off a carrier in the passband.
-- A product's level is the formula's, or its weakest carrier's if that's lower, and it's marked as
+These are proved:
+- **The site.** A decoded site is accepted just when no name is used twice for the same kind of
+  thing, no two antennas are in one place, and each measurement names two different antennas whose
+  pair isn't listed again. Reordering its lists, or the two names in a measurement, changes nothing
+  that the report is made from. Each transmitter and receiver is counted once, on its own antenna.
+- **The products.** Whatever the measurements and duplexers are, a receiver's list has each product
+  that's in its passband, up to `max_order`, just once, and no others. Each has its exact frequency
+  and order. The strongest is first, and equal levels go by order and then by frequency.
+- **The null cap.** A path within 10° of an antenna's axis has no more loss than that antenna's null
+  depth, even if it was measured. The cap changes no other path and never adds loss, and no loss is
+  negative.
+- **Measurements.** A measured pair's loss before the cap is the file's figure, in both directions
+  and at every frequency. Any other path is just what it would be with no measurements.
+- **The levels.** A carrier loses its path's capped loss, if it's from another antenna. Outside the
+  passband it also loses the filter, and the duplexer if it's from the receiver's own antenna. A
+  product's level is the formula's, or its weakest carrier's if that's lower, and it's marked as
   saturated just then. It's never above the power of a transmitter in it.
-- Raising a receiver's `duplexer_db` lists the same products, makes none stronger, and leaves the
-  level of any that's made only of other antennas' carriers.
-- Verdicts are refused just when a receiver has no limit. Otherwise each receiver gets one, against
-  its own limit or else the site's, and fails just when its total is above that.
-- A total counts each of the receiver's products once, and is never below any of them. So a receiver
-  never passes while one of them is above its limit.
-- A verdict is marked `near field` just when a carrier in one of its products came by a path that's
-  marked so, which a measured one never is. Which estimated paths are marked is only tested.
-- A verdict is marked `default intercept` just when the receiver has no `intercept_dbm`, and has a
-  product above order 1.
-- With its More filter figure added to `rejection_db`, a receiver passes, and with 1 dB less it
-  fails. With `no help`, it fails with the most that could be added. That no smaller figure would
-  pass, and that the program adds the two figures as you would, are only tested.
-- For each transmitter in a failing receiver's products, and no other, the program finds the count
-  and total of the products that don't use it. That taking it out of the file leaves just those
-  products, at the same levels, is only tested.
+- **The duplexer.** Raising `duplexer_db` makes no product stronger, and leaves the level of any
+  that's made only of other antennas' carriers.
+- **The verdicts.** They're refused just when a receiver has no limit. Otherwise each receiver fails
+  just when its total is above its own limit, or else the site's. A total counts each product once
+  and is never below any of them, so a receiver never passes while one is above its limit.
+- **The notes.** A verdict is marked `near field` just when a carrier in one of its products came by
+  a path that's marked so, which a measured one never is. It's marked `default intercept` just when
+  the receiver has no `intercept_dbm`, and has a product above order 1.
+- **The advice.** With its More filter figure added to `rejection_db`, a receiver passes, and with
+  1 dB less it fails. With `no help`, it fails with the most that could be added. For each
+  transmitter in a failing receiver's products, and no other, the program finds the count and total
+  of the products that don't use it.
 
 The rules for `duplexer_db` and More filter compare two runs. They assume that editing a receiver
 leaves the transmitters in the same order, which is only tested.
@@ -300,13 +290,18 @@ The prover can't do trigonometry or logarithms. So the angle from the axis, the 
 the sum of powers are each written out a second time in the claims, and the code is proved to match.
 That catches a slip in the code, but that those formulas are the right ones is only tested.
 
-Only tested:
+These are only tested:
 - Decoding the JSON, the wording of its refusals, and that the order of its fields doesn't matter.
 - That the default intercept is 20 dBm, and that an entered one takes its place.
 - Which ways of typing a name look the same, and so count as one name.
 - The directions, gains and free-space losses, and so an estimated path's loss before the cap.
+- Which estimated paths are marked `near field`.
 - That turning the whole mast changes no loss. Rounding can still change a path that's almost
   exactly a billionth of a degree off the axis, or that far outside the null.
+- That nothing smaller than the More filter figure would pass, and that the program adds that figure
+  to `rejection_db` as you would.
+- That taking a transmitter out of the file leaves just the products that don't use it, at the same
+  levels.
 - The printed report: that it shows every product, its Directions and Coupling tables, its notes,
   the order of its antennas, transmitters and receivers, and that each formula can be read in just
   one way.
@@ -320,6 +315,6 @@ reads a figure for every pair of 400 antennas. [test/out_of_reach.py](test/out_o
 receivers that no product could reach, at orders up to 1,000. None of it has been compared with a
 real mast.
 
-Checked on every run: the file's ranges and the form of its names, that each loss and total is a
-number, and that the figures that go into each level are in range. Given those checks, every
-product's level is proved to be a finite number.
+On every run, the program checks the file's ranges and the form of its names, that each loss and
+total is a number, and that the figures that go into each level are in range. Given those checks,
+every product's level is proved to be a finite number.
