@@ -238,8 +238,8 @@ are listed, and so is a `carrier` that's itself in the passband, as order 1.
 The work grows steeply with the order. 300 transmitters and 100 receivers at order 3 take under a
 second, and 100 transmitters and 10 receivers at order 5 take about 6 seconds and 100 MB. But 30
 transmitters at order 9 take about 100 seconds for each receiver, even if nothing lands in it. The
-whole report is held in memory, at up to about 500 MB for a million products. `--verdict` takes
-about as long as the report, or half as long again for a receiver with millions of products.
+whole report is held in memory, at 200 to 500 MB for a million products. `--verdict` takes about as
+long as the report, or half as long again for a receiver with millions of products.
 
 **A crowded band costs far more** than those 6 seconds and 100 MB. With 100 transmitters every
 50 kHz from 460 MHz, and 10 receivers, 12.5 kHz wide, every 50 kHz from 465 MHz, order 5 took
